@@ -1,34 +1,57 @@
 // These tests run the real main on a simulated network, disk and clock.
 import tasks
-import server/scenarios { checkpoint, power_loss, send_sigterm, set_disk_fault, start, write_bytes }
+import server/scenarios {
+  checkpoint, close, power_loss, send_sigterm, set_disk_fault, start, write_bytes,
+}
 
 with scenarios
 
+const sender_key = "sender-key-0123456789"
+const planner_key = "planner-key-0123456789"
+
 fn with_server(scenario: fn()) {
-  scenarios.run(main, settings: ["--listen", "127.0.0.1:8090"], scenario)
+  scenarios.run(
+    main,
+    settings: [
+      "--listen",
+      "127.0.0.1:8090",
+      "SENDER_KEYS=site:{sender_key}",
+      "PLANNER_KEYS=pat:{planner_key}",
+    ],
+    scenario,
+  )
 }
 
-// Sends lines on the named connection, which stays open, and returns the replies.
-fn send(connection: Str, lines: Str) -> Text {
-  write_bytes(connection, "{lines}\n", 10s).bytes().utf8_lossy().trim_end()
+// Signs in on a new connection, sends the lines, and returns the replies to them. Clients that act
+// at the same time need different connection names.
+fn exchange(connection: Str, credentials: Str, lines: Str) -> Text {
+  reply = write_bytes(connection, "AUTH {credentials}\n{lines}\n", 10s)
+  close(connection)
+  reply.bytes().utf8_lossy().trim_prefix("OK\n").trim_end()
 }
+
+fn send(lines: Str, connection: Str = "sender") -> Text {
+  exchange(connection, "sender {sender_key}", lines)
+}
+
+fn ask(lines: Str) -> Text { exchange("planner", "planner {planner_key}", lines) }
 
 test "a confirmed entry survives a power failure, and its id can't be given to another" {
   with_server(() => {
-    expect send("before", "ENTER ann e1 2027-01-05T12:00:00Z") == "OK"
+    expect send("ENTER ann e1 2027-01-05T12:00:00Z") == "OK"
 
     power_loss()
     start([])
-    expect send("after", "ENTER bob e1 2027-01-05T12:00:00Z") == "ERR conflict"
-    expect send("after", "ENTER ann e1 2027-01-05T12:00:01Z") == "ERR conflict"
-    expect send("after", "ENTER ann e1 2027-01-05T13:00:00+01:00") == "OK"
+    expect send("ENTER bob e1 2027-01-05T12:00:00Z") == "ERR conflict"
+    expect send("ENTER ann e1 2027-01-05T12:00:01Z") == "ERR conflict"
+    expect send("ENTER ann e1 2027-01-05T13:00:00+01:00") == "OK"
   })
 }
 
 test "when senders give one id to different entries at once, only one gets it" {
   with_server(() => {
     replies = simulate(only: [], () => {
-      tasks.map(["ann", "bob", "cy"], name => send(name, "ENTER {name} e1 2027-01-05T12:00:00Z"))
+      tasks.map(["ann", "bob", "cy"], name => send("ENTER {name} e1 2027-01-05T12:00:00Z", name))
     })
 
     expect replies.sorted() == ["ERR conflict", "ERR conflict", "OK"]
@@ -38,18 +61,38 @@ test "when senders give one id to different entries at once, only one gets it" {
 test "an event that can't be saved isn't confirmed or kept" {
   with_server(() => {
     set_disk_fault(:full)
-    expect send("site", "ENTER ann e1 2027-01-05T12:00:00Z") == "ERR not-saved"
+    expect send("ENTER ann e1 2027-01-05T12:00:00Z") == "ERR not-saved"
     set_disk_fault(:ok)
-    expect send("site", "ENTER bob e1 2027-01-05T12:00:00Z") == "OK"
+    expect send("ENTER bob e1 2027-01-05T12:00:00Z") == "OK"
   })
 }
 
-test "a line that isn't a command closes the connection, and the lines after it aren't run" {
+test "a client that doesn't sign in is disconnected, and its later lines aren't run" {
+  (first_line, expected) = each(
+    (Text("ENTER ann e1 2027-01-05T12:00:00Z"), "ERR sign-in-first\n"),
+    ("AUTH admin {sender_key}", "ERR sign-in-first\n"),
+    ("AUTH sender {sender_key}x", "ERR bad-key\n"),
+    ("AUTH sender {planner_key}", "ERR bad-key\n"),
+    ("AUTH planner {sender_key}", "ERR bad-key\n"),
+  )
   with_server(() => {
-    reply = write_bytes("stranger", "HELLO\nENTER ann e1 2027-01-05T12:00:00Z\n", 1s)
-    expect reply.bytes() == "ERR unknown-command\n"
+    reply = write_bytes("stranger", "{first_line}\nENTER ann e1 2027-01-05T12:00:00Z\n", 1s)
+    expect reply.bytes() == expected
     expect reply.is_closed()
-    expect send("site", "ENTER bob e1 2027-01-05T12:00:00Z") == "OK"
+    expect send("ENTER bob e1 2027-01-05T12:00:00Z") == "OK"
+  })
+}
+
+test "a planner can't add events" {
+  with_server(() => {
+    expect ask("ENTER ann e1 2027-01-05T12:00:00Z") == "ERR forbidden"
+    expect send("ENTER bob e1 2027-01-05T12:00:00Z") == "OK"
+  })
+}
+
+test "a bad line doesn't stop a sender's later lines" {
+  with_server(() => {
+    expect send("HELLO\nENTER ann e1 2027-01-05T12:00:00Z") == "ERR unknown-command\nOK"
   })
 }
 
@@ -63,7 +106,7 @@ test "a line that's too long closes the connection" {
 
 test "a shutdown doesn't wait for an idle client" {
   with_server(() => {
-    expect send("site", "ENTER ann e1 2027-01-05T12:00:00Z") == "OK"
+    expect write_bytes("idle", "AUTH sender {sender_key}\n", 1s).bytes() == "OK\n"
     since = checkpoint()
     send_sigterm()
     expect since.exit_codes() == [0]

@@ -1,9 +1,16 @@
 // Parses a line into a request.
 import time
+import ./access { Role }
 import ./events { Entry, EntryId, Token }
 import ./rejection { Rejection }
 
 pub type Request = enter(EntryId, Entry)
+
+// Returns the role that a client asks for, and its key.
+pub fn parse_sign_in(line: [u8]) -> (Role, Text)? {
+  ["AUTH", role, key] = (try line.utf8()).words().list() else return none
+  (try Role.from_name(role), key)
+}
 
 pub fn parse(line: [u8]) -> Request {
   text = line.utf8() else fail Rejection.unknown_command

@@ -1,11 +1,17 @@
-// Why a request wasn't carried out. The client gets `ERR` and the code.
-pub table Rejection | code: Str         | closes_connection: Bool {
-  // The client may be speaking another protocol, so its later lines mustn't run as commands.
-  unknown_command   | "unknown-command" | true
-  bad_arguments     | "bad-arguments"   | false
-  bad_name          | "bad-name"        | false
-  bad_time          | "bad-time"        | false
-  conflict          | "conflict"        | false
-  not_saved         | "not-saved"       | false
-  maybe_saved       | "maybe-saved"     | false
+// Why a request wasn't carried out. README.md explains each code.
+pub table Rejection | code: Str {
+  unknown_command   | "unknown-command"
+  bad_arguments     | "bad-arguments"
+  bad_name          | "bad-name"
+  bad_time          | "bad-time"
+  sign_in_first     | "sign-in-first"
+  bad_key           | "bad-key"
+  forbidden         | "forbidden"
+  busy              | "busy"
+  too_long          | "too-long"
+  conflict          | "conflict"
+  not_saved         | "not-saved"
+  maybe_saved       | "maybe-saved"
 }
+
+pub fn Rejection.reply(self) -> Text { "ERR {@code}\n" }

@@ -3,6 +3,7 @@ import error
 import net
 import server/listener
 import server/rules
+import ./access { AccessKeys, Role }
 import ./events { Entry, EntryId }
 import ./protocol
 import ./rejection { Rejection }
@@ -11,25 +12,52 @@ import ./state { database }
 const max_line_size = 1_024
 
 pub const options: listener.Options = listener.Options {
-  idle_timeout: 5m,
+  idle_timeout: 30s,  // A client gets longer once it has signed in.
   request_read_timeout: 30s,
   shutdown_timeout: 4s,
 }
 
-pub fn handle_connection(edit connection: listener.Connection) {
-  loop {
-    connection.mark_idle()
-    line = connection.read_line(max_line_size)
-    reply = respond(line) catch reason {
-      if reason.closes_connection { return connection.send("ERR {reason.code}\n") }
-      "ERR {reason.code}\n"
-    }
+// The first line signs the client in, and its role decides which loop serves the rest.
+pub fn handle_connection(edit connection: listener.Connection, keys: AccessKeys) {
+  line = next_line(edit connection)
+  role = sign_in(connection.socket, keys, line) catch reason {
+    return connection.send(reason.reply())
+  }
 
-    connection.send(reply)
+  connection.idle_timeout = 5m
+  connection.send("OK\n")
+  match role {
+    :sender => serve_sender(edit connection)
+    :planner => serve_planner(edit connection)
   }
 }
 
-fn respond(line: [u8]) -> Text {
+fn next_line(edit connection: listener.Connection) -> List<u8> {
+  connection.mark_idle()
+  connection.read_line(max_line_size)
+}
+
+fn sign_in(socket: net.Conn, keys: AccessKeys, line: [u8]) -> Role {
+  (role, key) = protocol.parse_sign_in(line) else fail Rejection.sign_in_first
+  keys.verify(socket, role, key)
+  role
+}
+
+fn serve_sender(edit connection: listener.Connection) {
+  loop {
+    line = next_line(edit connection)
+    connection.send(record(line) catch reason { reason.reply() })
+  }
+}
+
+fn serve_planner(edit connection: listener.Connection) {
+  loop {
+    _ = next_line(edit connection)
+    connection.send(Rejection.forbidden.reply())
+  }
+}
+
+fn record(line: [u8]) -> Text {
   match protocol.parse(line) {
     :enter(id, entry) => save(id, entry)
   }
@@ -49,8 +77,8 @@ fn save(id: EntryId, entry: Entry) {
 
 pub fn send_goodbye(socket: net.Conn, reason: listener.EndReason) {
   match reason {
-    :full => _ = Net.write(socket, "ERR busy\n")
-    :too_long => _ = Net.write(socket, "ERR too-long\n")
+    :full => _ = Net.write(socket, Rejection.busy.reply())
+    :too_long => _ = Net.write(socket, Rejection.too_long.reply())
     :draining | :idle | :stopped(_) | :closed | :aborted => {}
   }
 }

@@ -2,6 +2,7 @@
 # Checks that the built server keeps a confirmed event through a kill, and stops cleanly on SIGTERM.
 set -e
 trap 'kill "$pid" 2> /dev/null || true' EXIT
+export SENDER_KEYS=site:sender-key-0123456789 PLANNER_KEYS=pat:planner-key-0123456789
 mkfifo ready
 
 start_server() {
@@ -9,6 +10,7 @@ start_server() {
   pid=$!
   read -r < ready
   exec 3<> "/dev/tcp/127.0.0.1/$PORT"
+  ask 'AUTH sender sender-key-0123456789' 'OK'
 }
 
 ask() {
