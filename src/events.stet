@@ -11,7 +11,22 @@ fn is_name(text: Str) -> Bool {
 
 // A token stands for one anonymous person.
 pub type Token = distinct Text where is_name(Text(it))
+pub type Campaign = distinct Text where is_name(Text(it))
 pub type EntryId = distinct Text where is_name(Text(it))
+
+// These names are in saved keys, so renaming one takes a migration.
+pub type ContactKind = view | click
+
+// Somebody saw or clicked a campaign's ad.
+pub data Contact { token: Token, kind: ContactKind, campaign: Campaign, at: Moment }
+
+// A friend's invitation reached its guest.
+pub data Invitation { inviter: Token, guest: Token, at: Moment }
 
 // Somebody entered the game.
 pub data Entry { token: Token, at: Moment }
+
+pub type Event = contact(Contact) | invitation(Invitation) | entry(EntryId, Entry)
+
+// A stretch of time, with both of its ends.
+pub data Period { first: Moment, last: Moment }

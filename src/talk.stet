@@ -4,7 +4,7 @@ import net
 import server/listener
 import server/rules
 import ./access { AccessKeys, Role }
-import ./events { Entry, EntryId }
+import ./events { Event }
 import ./protocol
 import ./rejection { Rejection }
 import ./state { database }
@@ -58,18 +58,12 @@ fn serve_planner(edit connection: listener.Connection) {
 }
 
 fn record(line: [u8]) -> Text {
-  match protocol.parse(line) {
-    :enter(id, entry) => save(id, entry)
-  }
-
+  save(protocol.parse_event(line))
   "OK\n"
 }
 
-fn save(id: EntryId, entry: Entry) {
-  database.change(
-    rules.no_caller(),
-    (state, _) => state.add_entry(id, entry),
-  ) catch error.Error(e) {
+fn save(event: Event) {
+  database.change(rules.no_caller(), (state, _) => state.add(event)) catch error.Error(e) {
     Log.line("can't save an event: {e}")
     fail if e.had_no_effect() { Rejection.not_saved } else { Rejection.maybe_saved }
   }
