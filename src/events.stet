@@ -30,3 +30,5 @@ pub type Event = contact(Contact) | invitation(Invitation) | entry(EntryId, Entr
 
 // A stretch of time, with both of its ends.
 pub data Period { first: Moment, last: Moment }
+
+pub fn Period.has(self, moment: Moment) -> Bool { @first <= moment <= @last }

@@ -41,12 +41,22 @@ pub fn State.add(edit self, event: Event) {
   }
 }
 
+// The prover can't tell which of these keys a range holds, so both lookups test what they found.
 pub fn State.contacts_of(self, token: Token, period: Period) -> List<Contact> {
+  claim every contact in result { contact.token == token and period.has(contact.at) }
+
   rows = @contacts.all().from((token, period.first)).through((token, period.last)).to_list()
-  rows.map((((_, at, campaign, _), kind)) => Contact { token, kind, campaign, at })
+  found = rows.map((((_, at, campaign, _), kind)) => Contact { token, kind, campaign, at })
+  if not found.all(contact => period.has(contact.at)) { panic("a walk left its range") }
+  found
 }
 
+// They come in order of time, and then of inviter.
 pub fn State.invitations_to(self, guest: Token, period: Period) -> List<Invitation> {
+  claim every invitation in result { period.has(invitation.at) }
+
   keys = @invitations.all().from((guest, period.first)).through((guest, period.last)).keys()
-  keys.map(((_, at, inviter)) => Invitation { inviter, guest, at })
+  found = keys.map(((_, at, inviter)) => Invitation { inviter, guest, at })
+  if not found.all(invitation => period.has(invitation.at)) { panic("a walk left its range") }
+  found
 }

@@ -1,0 +1,155 @@
+// Assembles the steps before an entry: the entrant's own, then those of each friend who invited
+// them, and so on back to the source.
+import ./events { Contact, Entry, Invitation, Period, Token }
+import ./state { State }
+
+// How long before an entry a step may be.
+pub type Window = Duration where it >= 0s
+
+// An invitation's `source` is the position of the leg that holds its inviter's steps.
+pub type Step = contact(Contact) | invitation(invitation: Invitation, source: Size)
+
+pub fn Step.at(self) -> Moment {
+  match self {
+    :contact(contact) => contact.at
+    :invitation(invitation, _) => invitation.at
+  }
+}
+
+// One person's steps in one period, in no particular order.
+pub data Leg { token: Token, period: Period, steps: List<Step> }
+
+// The legs form a tree, whose root is the entrant's leg at position 0. It's kept in a flat list
+// because a chain of invitations can be too long for recursion. A leg that leads to no ad has no
+// steps, and no invitation refers to it.
+pub type Journey {
+  pub readonly entry: Entry,
+  pub readonly window: Window,
+  pub readonly legs: List<Leg>,
+}
+  claim @legs.size > 0
+  // No contact is after the entry, or before its lookback window.
+  claim every leg in @legs {
+    is_in_window(leg, @entry, @window) and owns_its_contacts(leg)
+  }
+  // No moment of anyone's history is counted twice.
+  claim are_disjoint(@legs)
+  // Invitations only lead onward, so never in a circle.
+  claim lead_onward(@legs)
+
+spec fn is_in_window(leg: Leg, entry: Entry, window: Duration) -> Bool {
+  entry.at - window <= leg.period.first and leg.period.last <= entry.at
+}
+
+spec fn owns_its_contacts(leg: Leg) -> Bool {
+  every step in leg.steps {
+    if step is :contact(contact) {
+      contact.token == leg.token and leg.period.first <= contact.at <= leg.period.last
+    }
+  }
+}
+
+spec fn are_disjoint(legs: [Leg]) -> Bool {
+  every j in 0..legs.size {
+    every i in 0..j {
+      if legs[i].token == legs[j].token { legs[i].period.last < legs[j].period.first }
+    }
+  }
+}
+
+spec fn lead_onward(legs: [Leg]) -> Bool {
+  every i in 0..legs.size {
+    every step in legs[i].steps {
+      if step is :invitation(_, source) { i < source < legs.size and legs[source].steps.size > 0 }
+    }
+  }
+}
+
+// An invitation, and the position of the leg in which its guest got it.
+data Link { invitation: Invitation, guest_leg: Size }
+
+// If several chains of invitations lead to one step, it goes with the chain that reached the
+// entrant last.
+pub fn assemble(state: State, entry: Entry, window: Window) -> Journey {
+  claim result.entry == entry and result.window == window
+
+  lookback = Period { first: entry.at - window, last: entry.at }
+  var legs: List<Leg> = [read_leg(state, entry.token, lookback)]
+  var covered_until = Map.of_pairs([(entry.token, entry.at)])
+  var waiting = links_into(state, legs[0], 0)  // a stack, with the latest invitation on top
+  var followed = List<Link>()                  // `followed[i]` led to `legs[i + 1]`
+
+  while waiting.pop() is some(link) {
+    invariant legs.size == followed.size + 1 and lead_onward(legs) and are_disjoint(legs)
+    invariant every leg in legs { is_in_window(leg, entry, window) and owns_its_contacts(leg) }
+    invariant every leg in legs {
+      covered_until.get(leg.token) is some(until) and leg.period.last <= until
+    }
+
+    invariant every other in waiting {
+      other.guest_leg < legs.size and other.invitation.at <= entry.at
+    }
+
+    invariant every _, until in covered_until { lookback.first <= until }
+    invariant every other in waiting { lookback.first <= other.invitation.at }
+    invariant every i in 0..followed.size { followed[i].guest_leg <= i }
+
+    Invitation { inviter, at, .. } = link.invitation
+
+    // Times never rise along a chain, so a circle comes back to a time that's covered, and ends.
+    covered = covered_until.get(inviter)
+    if covered is some(until) and at <= until { continue }
+
+    first = if covered is some(until) { until + 1us } else { lookback.first }
+    leg = read_leg(state, inviter, Period { first, last: at })
+    covered_until[inviter] = at
+    waiting.append(links_into(state, leg, legs.size))
+    legs.push(leg)
+    followed.push(link)
+  }
+
+  add_invitations(edit legs, followed)
+  Journey { entry, window, legs }
+}
+
+fn read_leg(state: State, token: Token, period: Period) -> Leg {
+  Leg {
+    token,
+    period,
+    steps: state.contacts_of(token, period).map(contact => Step.contact(contact)),
+  }
+}
+
+fn links_into(state: State, leg: Leg, position: Size) -> List<Link> {
+  state.invitations_to(leg.token, leg.period)
+    .map(invitation => Link { invitation, guest_leg: position })
+}
+
+// Makes a step of each invitation that leads to an ad. It starts from the end, so that a leg is
+// complete before it's tested.
+fn add_invitations(edit legs: List<Leg>, followed: [Link]) {
+  proved require legs.size == followed.size + 1 and lead_onward(legs)
+  proved require every i in 0..followed.size { followed[i].guest_leg <= i }
+  proved require every leg in legs { owns_its_contacts(leg) }
+  claim cover_the_same(legs, old legs) and lead_onward(legs)
+  claim every leg in legs { owns_its_contacts(leg) }
+
+  for i, link in reverse followed {
+    invariant cover_the_same(legs, old legs) and lead_onward(legs)
+    invariant every leg in legs { owns_its_contacts(leg) }
+
+    if not legs[i + 1].steps.is_empty() {
+      legs[link.guest_leg].steps.push(:invitation(link.invitation, i + 1))
+    }
+  }
+}
+
+spec fn cover_the_same(a: [Leg], b: [Leg]) -> Bool {
+  a.size == b.size
+    and every i in 0..a.size { a[i].token == b[i].token and a[i].period == b[i].period }
+}
+
+// Whether any campaign can claim the entry.
+pub fn Journey.is_claimed(self) -> Bool { not @legs[0].steps.is_empty() }
+
+pub fn Journey.steps(self) -> List<Step> { @legs.flat_map(leg => leg.steps) }
