@@ -16,6 +16,16 @@ pub fn Step.at(self) -> Moment {
   }
 }
 
+// Steps go in order of time. At one moment, invitations come before views, and views before clicks.
+// Names settle the rest, so that the order of arrival never does.
+pub fn Step.order(self) -> (Moment, Int, Text, Token) {
+  match self {
+    :invitation(Invitation { inviter, guest, at }, _) => (at, 0, Text(inviter), guest)
+    :contact(Contact { token, kind: :view, campaign, at }) => (at, 1, Text(campaign), token)
+    :contact(Contact { token, kind: :click, campaign, at }) => (at, 2, Text(campaign), token)
+  }
+}
+
 // One person's steps in one period, in no particular order.
 pub data Leg { token: Token, period: Period, steps: List<Step> }
 
@@ -153,3 +163,16 @@ spec fn cover_the_same(a: [Leg], b: [Leg]) -> Bool {
 pub fn Journey.is_claimed(self) -> Bool { not @legs[0].steps.is_empty() }
 
 pub fn Journey.steps(self) -> List<Step> { @legs.flat_map(leg => leg.steps) }
+
+pub fn Journey.contacts(self) -> List<Contact> {
+  claim every contact in result { @entry.at - @window <= contact.at <= @entry.at }
+
+  var found = List<Contact>()
+  for leg in @legs {
+    for step in leg.steps {
+      if step is :contact(contact) { found.push(contact) }
+    }
+  }
+
+  found
+}

@@ -1,0 +1,122 @@
+// Divides one entry's worth among the contacts in its journey, under each rule.
+import decimal
+import ./events { Contact }
+import ./journeys { Journey, Step }
+
+// Credit is counted in millionths of an entry.
+pub const entry_worth = 1_000_000
+
+pub type Rule = first | last | recency
+
+// Under the recency rule, a step weighs half as much as one that's this much newer.
+pub type HalfLife = Duration where it > 0s
+
+pub data Share { contact: Contact, amount: Int }
+
+pub fn divide(journey: Journey, rule: Rule, half_life: HalfLife) -> List<Share> {
+  // The shares add up to exactly one entry's worth, unless no campaign can claim any.
+  claim if journey.is_claimed() { total(result) == entry_worth } else { result.is_empty() }
+
+  // A contact after the entry or outside its window earns nothing, and nobody is left owing.
+  claim every share in result { is_earned(share, journey) }
+
+  if not journey.is_claimed() { return [] }
+  match rule {
+    :first => [Share { contact: first_contact(journey), amount: entry_worth }]
+    :last => [Share { contact: last_contact(journey), amount: entry_worth }]
+    :recency => divide_by_recency(journey, half_life)
+  }
+}
+
+pub spec fn total(shares: [Share]) -> Int { shares.sum(share => share.amount) }
+
+spec fn is_in_time(contact: Contact, journey: Journey) -> Bool {
+  journey.entry.at - journey.window <= contact.at <= journey.entry.at
+}
+
+spec fn is_earned(share: Share, journey: Journey) -> Bool {
+  share.amount >= 0 and is_in_time(share.contact, journey)
+}
+
+// The earliest contact of all, whether it was the entrant's or a friend's.
+fn first_contact(journey: Journey) -> Contact {
+  claim is_in_time(result, journey)
+
+  journey.contacts().min_by(contact => Step.contact(contact).order())
+    else panic("a claimed journey has a contact")
+}
+
+// The entrant's last step. If that's an invitation, it's the inviter's last step, and so on.
+fn last_contact(journey: Journey) -> Contact {
+  proved require journey.is_claimed()
+  claim is_in_time(result, journey)
+
+  var position = 0
+  loop {
+    last = journey.legs[position].steps.max_by(step => step.order())
+      else panic("every invitation leads to a step")
+    match last {
+      :contact(contact) => return contact
+      :invitation(_, source) => position = source
+    }
+  }
+}
+
+// Each leg divides its pot among its steps, and an invitation's part becomes its source's pot.
+fn divide_by_recency(journey: Journey, half_life: HalfLife) -> List<Share> {
+  proved require journey.is_claimed()
+  claim total(result) == entry_worth
+  claim every share in result { is_earned(share, journey) }
+
+  var shares = List<Share>(), pots = List.filled(journey.legs.size, 0)
+  pots[0] = entry_worth
+  for position, leg in journey.legs {
+    invariant total(shares) + pots.sum() == entry_worth and can_be_paid(pots, journey, position)
+    invariant every share in shares { is_earned(share, journey) }
+
+    if leg.steps.is_empty() { continue }
+    parts = split_by_recency(pots[position], leg.steps, half_life)
+    pots[position] = 0
+    for i, step in leg.steps {
+      invariant total(shares) + pots.sum() + parts[i..].sum() == entry_worth
+      invariant can_be_paid(pots, journey, position + 1)
+      invariant every share in shares { is_earned(share, journey) }
+
+      match step {
+        :contact(contact) => shares.push(Share { contact, amount: parts[i] })
+        :invitation(_, source) => pots[source] += parts[i]
+      }
+    }
+  }
+
+  shares
+}
+
+// Credit waits only in legs that have steps, and haven't had their turn.
+spec fn can_be_paid(pots: [Int], journey: Journey, next: Int) -> Bool {
+  pots.size == journey.legs.size and every i in 0..pots.size {
+    pots[i] == 0 or (pots[i] > 0 and i >= next and journey.legs[i].steps.size > 0)
+  }
+}
+
+fn split_by_recency(pot: Int, steps: [Step], half_life: HalfLife) -> List<Int> {
+  proved require pot >= 0
+  claim result.size == steps.size and result.sum() == pot
+  claim every part in result { part >= 0 }
+
+  times = steps.map(step => step.at())
+  newest = times.max() else panic("there are no steps")
+  weights = times.map(at => weight(newest - at, half_life))
+  decimal.split_by_weights(pot, weights) else panic("the newest step has full weight")
+}
+
+// This is so much more than an entry's worth that rounding a weight doesn't skew a share.
+const full_weight = 1 << 40
+
+// Ages are measured from a leg's newest step and not from the entry. The proportions are the same,
+// but the weights can't all round to 0.
+fn weight(age: Duration, half_life: HalfLife) -> Int {
+  halvings = age.float_seconds() / half_life.float_seconds()
+  (F64(full_weight) * F64(0.5).pow(halvings)).round().to_int(0, full_weight)
+    else panic("an age is never negative")
+}

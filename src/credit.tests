@@ -1,0 +1,62 @@
+import ./events { Entry, Event, Token }
+import ./samples { click, day, invite, state_of, view }
+
+// Describes the shares of an entry of Ann's on day 40, whose window begins on day 10.
+fn shares_of(history: [Event], rule: Rule, half_life: HalfLife = 24h) -> List<Text> {
+  journey = journeys.assemble(state_of(history), Entry { token: "ann", at: day(40) }, 24h * 30)
+  divide(journey, rule, half_life).map(share => "{share.contact.campaign} {share.amount}").sorted()
+}
+
+test "each rule has its own winner" {
+  history = [view("ann", "poster", 37), view("ann", "radio", 38), click("ann", "banner", 39)]
+  expect shares_of(history, :first) == ["poster 1000000"]
+  expect shares_of(history, :last) == ["banner 1000000"]
+
+  // These are 4, 1 and 2 sevenths. The unit that's left goes to the largest remainder.
+  expect shares_of(history, :recency) == ["banner 571429", "poster 142857", "radio 285714"]
+}
+
+test "contacts outside the window earn nothing" {
+  expect shares_of([view("ann", "old", 9), click("ann", "late", 41)], each(Rule.all)) == []
+}
+
+test "an invitation's share is divided again among the inviter's steps" {
+  history = [
+    view("bob", "poster", 20),
+    view("bob", "radio", 21),
+    view("ann", "banner", 30),
+    invite("bob", "ann", 32),
+  ]
+  expect shares_of(history, :first) == ["poster 1000000"]
+  expect shares_of(history, :last) == ["radio 1000000"]
+  expect shares_of(history, :recency) == ["banner 200000", "poster 266667", "radio 533333"]
+}
+
+test "an invitation that leads to no ad takes nothing from the others" {
+  history = [invite("bob", "ann", 11), view("ann", "banner", 30), invite("cy", "ann", 39)]
+  expect shares_of(history, each(Rule.all)) == ["banner 1000000"]
+}
+
+test "inviting each other doesn't make an old ad count again" {
+  ads = [view("ann", "poster", 20), view("ann", "banner", 22)]
+  circle = [invite("ann", "bob", 21), invite("bob", "ann", 39)]
+  rule = each(Rule.all)
+  expect shares_of(ads[..] + circle, rule) == shares_of(ads, rule)
+}
+
+test "at one moment, a view comes before a click, and one's own contact after an invitation" {
+  history = [
+    click("ann", "a", 20),
+    view("ann", "b", 20),
+    view("bob", "c", 20),
+    invite("bob", "ann", 20),
+  ]
+  expect shares_of(history, :first) == ["b 1000000"]
+  expect shares_of(history, :last) == ["a 1000000"]
+  expect shares_of(history, :recency) == ["a 333334", "b 333333", "c 333333"]
+}
+
+test "a tiny half-life still gives out a whole entry" {
+  history = [view("ann", "poster", 10), view("ann", "banner", 11)]
+  expect shares_of(history, :recency, 1s) == ["banner 1000000", "poster 0"]
+}
