@@ -83,10 +83,11 @@ test "a client that doesn't sign in is disconnected, and its later lines aren't 
   })
 }
 
-test "a planner can't add events" {
+test "a planner can't add events, and a sender can't read them" {
   with_server(() => {
     expect ask("ENTER ann e1 2027-01-05T12:00:00Z") == "ERR forbidden"
     expect send("ENTER bob e1 2027-01-05T12:00:00Z") == "OK"
+    expect send("EXPLAIN e1") == "ERR forbidden"
   })
 }
 
@@ -111,5 +112,65 @@ test "a shutdown doesn't wait for an idle client" {
     send_sigterm()
     expect since.exit_codes() == [0]
     expect checkpoint().at - since.at < 1000
+  })
+}
+
+test "an entry's explanation takes in contacts that arrive after it" {
+  with_server(() => {
+    expect ask("EXPLAIN e1") == "ERR no-such-entry"
+    expect send("ENTER bob e1 2027-01-05T12:00:00Z") == "OK"
+    expect ask("EXPLAIN e1") == "OK 1\nenter bob e1 2027-01-05T12:00:00Z unclaimed=1000000"
+
+    expect send("INVITE ann bob 2027-01-02T12:00:00Z") == "OK"
+    expect send("CLICK bob banner 2027-01-04T12:00:00Z") == "OK"
+    expect send("VIEW ann poster 2027-01-01T12:00:00Z") == "OK"
+    expect ask("EXPLAIN e1 half-life=1d") == """
+      OK 4
+      view ann poster 2027-01-01T12:00:00Z first=1000000 last=0 recency=200000
+      invite ann bob 2027-01-02T12:00:00Z
+      click bob banner 2027-01-04T12:00:00Z first=0 last=1000000 recency=800000
+      enter bob e1 2027-01-05T12:00:00Z unclaimed=0
+      """
+  })
+}
+
+test "a contact that misses the window by a microsecond earns nothing" {
+  with_server(() => {
+    expect send("VIEW ann early 2026-12-31T23:59:59.999999Z") == "OK"
+    expect send("VIEW ann late 2027-01-31T00:00:00.000001Z") == "OK"
+    expect send("ENTER ann e1 2027-01-31T00:00:00Z") == "OK"
+    expect ask("EXPLAIN e1") == "OK 1\nenter ann e1 2027-01-31T00:00:00Z unclaimed=1000000"
+  })
+}
+
+test "the longest window reaches from the last year to the first" {
+  with_server(() => {
+    expect send("VIEW ann poster 0000-01-01T00:00:00.000001Z\nENTER ann e1 9999-12-31T23:59:59Z")
+      == "OK\nOK"
+    expect ask("EXPLAIN e1 window=3660000d half-life=1s") == """
+      OK 2
+      view ann poster 0000-01-01T00:00:00.000001Z first=1000000 last=1000000 recency=1000000
+      enter ann e1 9999-12-31T23:59:59Z unclaimed=0
+      """
+  })
+}
+
+test "times keep their microseconds through a restart, so a retry still counts once" {
+  lines = """
+    VIEW ann poster 2027-01-05T12:00:00.000001Z
+    INVITE ann bob 2027-01-05T12:00:00.000002Z
+    ENTER bob e1 2027-01-05T12:00:00.000003Z
+    CLICK bob late 2027-01-05T12:00:00.000004Z
+    """
+  with_server(() => {
+    expect send(lines) == "OK\nOK\nOK\nOK"
+    before = ask("EXPLAIN e1")
+    expect before.starts_with("OK 3\n")
+
+    power_loss()
+    start([])
+    expect ask("EXPLAIN e1") == before
+    expect send(lines) == "OK\nOK\nOK\nOK"
+    expect ask("EXPLAIN e1") == before
   })
 }

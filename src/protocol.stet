@@ -1,7 +1,10 @@
 // Parses the lines that clients send.
 import time
 import ./access { Role }
+import ./credit { HalfLife }
 import ./events { Campaign, Contact, ContactKind, Entry, EntryId, Event, Invitation, Token }
+import ./journeys { Window }
+import ./queries { Options, Query }
 import ./rejection { Rejection }
 
 // Returns the role that a client asks for, and its key.
@@ -10,9 +13,26 @@ pub fn parse_sign_in(line: [u8]) -> (Role, Text)? {
   (try Role.from_name(role), key)
 }
 
-pub fn parse_event(line: [u8]) -> Event {
+table role_for(command: Str) -> Role? {
+  "VIEW" or "CLICK" or "INVITE" or "ENTER" => :sender
+  "EXPLAIN"                                => :planner
+  else                                     => none
+}
+
+// Fails unless the line begins with one of the role's commands.
+fn words_from(role: Role, line: [u8]) -> List<Str> {
   text = line.utf8() else fail Rejection.unknown_command
-  match text.words().list() {
+  words = text.words().list()
+  command = words.first() else fail Rejection.unknown_command
+  needed = role_for(command) else fail Rejection.unknown_command
+  if needed != role { fail Rejection.forbidden }
+  words
+}
+
+// ## Senders
+
+pub fn parse_event(line: [u8]) -> Event {
+  match words_from(:sender, line) {
     ["VIEW", token, campaign, at] => :contact(parse_contact(:view, token, campaign, at))
     ["CLICK", token, campaign, at] => :contact(parse_contact(:click, token, campaign, at))
     ["INVITE", inviter, guest, at] => :invitation(Invitation {
@@ -22,8 +42,7 @@ pub fn parse_event(line: [u8]) -> Event {
     })
     ["ENTER", token, id, at] =>
       :entry(parse_id(id), Entry { token: parse_token(token), at: parse_time(at) })
-    ["VIEW" | "CLICK" | "INVITE" | "ENTER", ..] => fail Rejection.bad_arguments
-    else => fail Rejection.unknown_command
+    else => fail Rejection.bad_arguments
   }
 }
 
@@ -34,6 +53,56 @@ fn parse_contact(kind: ContactKind, token: Str, campaign: Str, at: Str) -> Conta
     campaign: parse_campaign(campaign),
     at: parse_time(at),
   }
+}
+
+// ## Planners
+
+pub fn parse_query(line: [u8]) -> Query {
+  words = words_from(:planner, line)
+  match words {
+    ["EXPLAIN", id, ..] => Query {
+      question: :explain(parse_id(id)),
+      options: parse_options(words[2..]),
+    }
+    else => fail Rejection.bad_arguments
+  }
+}
+
+fn parse_options(words: [Str]) -> Options {
+  var options = Options {}, given = Set<Text>()
+  for word in words {
+    (name, some(value)) = word.cut('=') else fail Rejection.bad_option
+    if not given.add(name) { fail Rejection.bad_option }
+    match name {
+      "window" => options.window = Window(parse_duration(value))
+      "half-life" =>
+        options.half_life = HalfLife.of(parse_duration(value)) else fail Rejection.bad_option
+      else => fail Rejection.bad_option
+    }
+  }
+
+  options
+}
+
+// ## Words
+
+// No two times that can be written are this far apart.
+const max_duration = 24h * 366 * 10_000
+
+table duration_unit(letter: Str) -> Duration? {
+  "s"  => 1s
+  "m"  => 1m
+  "h"  => 1h
+  "d"  => 24h
+  else => none
+}
+
+fn parse_duration(word: Str) -> Duration {
+  letter = word.last_bytes(1)
+  unit = duration_unit(letter) else fail Rejection.bad_option
+  count = word.trim_suffix(letter).to_int() else fail Rejection.bad_option
+  if not 0 <= count <= max_duration / unit { fail Rejection.bad_option }
+  unit * count
 }
 
 fn parse_token(word: Str) -> Token { Token.of(word) else fail Rejection.bad_name }

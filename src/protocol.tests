@@ -19,3 +19,39 @@ test "each event's words go in the right fields" {
   expect parse_event("ENTER ann e1 1970-01-01T00:00:01.5Z")
     == :entry("e1", Entry { token: "ann", at })
 }
+
+expect parse_event("EXPLAIN e1") fails :forbidden
+expect parse_query("EXPLAIN") fails :bad_arguments
+expect parse_query("EXPLAIN e1").options == Options { window: 720h, half_life: 168h }
+
+expect parse_query("EXPLAIN e1 half-life=90m window=2d").options
+  == Options { window: 48h, half_life: 90m }
+
+expect parse_query("EXPLAIN e1 window=0s half-life=3h").options
+  == Options { window: 0s, half_life: 3h }
+
+test "a bad option is refused" {
+  option = each(
+    "window",
+    "window=",
+    "window=d",
+    "window=7",
+    "window=7é",
+    "window=7dd",
+    "window=-1d",
+    "window=1.5d",
+    "window=3660001d",
+    "window=9223372036854775807d",
+    "window=1d window=2d",
+    "half-life=0s",
+    "color=red",
+  )
+  expect parse_query("EXPLAIN e1 {option}") fails :bad_option
+}
+
+test "no line makes a parser panic" (line: List<u8>, value: Text) {
+  _ = parse_sign_in(line)
+  _ = parse_event(line) catch _ {}
+  _ = parse_query(line) catch _ {}
+  _ = parse_query("EXPLAIN e1 window={value}") catch _ {}
+}

@@ -4,6 +4,9 @@ pub table Rejection | code: Str {
   bad_arguments     | "bad-arguments"
   bad_name          | "bad-name"
   bad_time          | "bad-time"
+  bad_option        | "bad-option"
+  no_such_entry     | "no-such-entry"
+  timed_out         | "timed-out"
   sign_in_first     | "sign-in-first"
   bad_key           | "bad-key"
   forbidden         | "forbidden"

@@ -1,15 +1,21 @@
 // Handles one connection. An event is confirmed only once it's on disk.
+import cores
 import error
 import net
+import tasks
 import server/listener
 import server/rules
+import server/slots
 import ./access { AccessKeys, Role }
 import ./events { Event }
 import ./protocol
 import ./rejection { Rejection }
+import ./replies
 import ./state { database }
 
 const max_line_size = 1_024
+const max_running_reports = 4
+const report_time_limit = 2m
 
 pub const options: listener.Options = listener.Options {
   idle_timeout: 30s,  // A client gets longer once it has signed in.
@@ -52,8 +58,8 @@ fn serve_sender(edit connection: listener.Connection) {
 
 fn serve_planner(edit connection: listener.Connection) {
   loop {
-    _ = next_line(edit connection)
-    connection.send(Rejection.forbidden.reply())
+    line = next_line(edit connection)
+    connection.send(report(line) catch reason { reason.reply() })
   }
 }
 
@@ -67,6 +73,16 @@ fn save(event: Event) {
     Log.line("can't save an event: {e}")
     fail if e.had_no_effect() { Rejection.not_saved } else { Rejection.maybe_saved }
   }
+}
+
+// A report reads one snapshot, so it adds up even though senders are served while it runs.
+fn report(line: [u8]) -> Text {
+  query = protocol.parse_query(line)
+  slots.run_when_free("reports", () => max_running_reports, report_time_limit, () => {
+    snapshot = database.state()
+    tasks.limit_waits(report_time_limit, () => cores.compute(() => replies.answer(snapshot, query)))
+      else fail Rejection.timed_out
+  }) else fail Rejection.busy
 }
 
 pub fn send_goodbye(socket: net.Conn, reason: listener.EndReason) {

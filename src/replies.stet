@@ -1,0 +1,43 @@
+// Writes the answers to planners' queries.
+import time { Timestamp }
+import ./credit { Rule }
+import ./events { EntryId }
+import ./journeys
+import ./queries { Options, Query }
+import ./rejection { Rejection }
+import ./state { State }
+
+pub fn answer(state: State, query: Query) -> Text {
+  lines = match query.question {
+    :explain(id) => explanation(state, id, query.options)
+  }
+
+  var reply = "OK {lines.size}\n"
+  for line in lines { reply.add("{line}\n") }
+  reply
+}
+
+fn explanation(state: State, id: EntryId, options: Options) -> List<Text> {
+  entry = state.entries.get(id) else fail Rejection.no_such_entry
+  journey = journeys.assemble(state, entry, options.window)
+  earnings = Map.of(Rule.all, rule => {
+    shares = credit.divide(journey, rule, options.half_life)
+    (rule, Map.of(shares, share => (share.contact, share.amount)))
+  })
+
+  var lines = journey.steps().sorted_by(step => step.order()).map(step => match step {
+    :invitation(sent, _) => "invite {sent.inviter} {sent.guest} {Timestamp.of(sent.at)}"
+    :contact(ad) => {
+      amounts = for_each_rule(rule => "{earnings[rule].get(ad) else 0}")
+      "{ad.kind.name} {ad.token} {ad.campaign} {Timestamp.of(ad.at)} {amounts}"
+    }
+  })
+
+  unclaimed = if journey.is_claimed() { 0 } else { credit.entry_worth }
+  lines.push("enter {entry.token} {id} {Timestamp.of(entry.at)} unclaimed={unclaimed}")
+  lines
+}
+
+fn for_each_rule(value: fn(Rule) -> Text) -> Text {
+  Rule.all.map(rule => "{rule.name}={value(rule)}").join(" ")
+}
