@@ -1,10 +1,10 @@
 // Parses the lines that clients send.
 import time
 import ./access { Role }
-import ./credit { HalfLife }
+import ./credit { HalfLife, Rule }
 import ./events { Campaign, Contact, ContactKind, Entry, EntryId, Event, Invitation, Token }
 import ./journeys { Window }
-import ./queries { Options, Query }
+import ./queries { Options, Query, Question }
 import ./rejection { Rejection }
 
 // Returns the role that a client asks for, and its key.
@@ -15,7 +15,7 @@ pub fn parse_sign_in(line: [u8]) -> (Role, Text)? {
 
 table role_for(command: Str) -> Role? {
   "VIEW" or "CLICK" or "INVITE" or "ENTER" => :sender
-  "EXPLAIN"                                => :planner
+  "EXPLAIN" or "RANK"                      => :planner
   else                                     => none
 }
 
@@ -57,28 +57,39 @@ fn parse_contact(kind: ContactKind, token: Str, campaign: Str, at: Str) -> Conta
 
 // ## Planners
 
+const entry_options: [Str] = ["window", "half-life"]
+const total_options: [Str] = ["window", "half-life", "from", "before"]
+
 pub fn parse_query(line: [u8]) -> Query {
   words = words_from(:planner, line)
-  match words {
-    ["EXPLAIN", id, ..] => Query {
-      question: :explain(parse_id(id)),
-      options: parse_options(words[2..]),
-    }
+  (question, options) = match words {
+    ["EXPLAIN", id, ..] =>
+      (Question.explain(parse_id(id)), parse_options(words[2..], entry_options))
+    ["RANK", rule, ..] =>
+      (Question.rank(parse_rule(rule)), parse_options(words[2..], total_options))
     else => fail Rejection.bad_arguments
   }
+
+  Query { question, options }
 }
 
-fn parse_options(words: [Str]) -> Options {
+fn parse_options(words: [Str], allowed: [Str]) -> Options {
   var options = Options {}, given = Set<Text>()
   for word in words {
     (name, some(value)) = word.cut('=') else fail Rejection.bad_option
-    if not given.add(name) { fail Rejection.bad_option }
+    if not allowed.has(name) or not given.add(name) { fail Rejection.bad_option }
     match name {
       "window" => options.window = Window(parse_duration(value))
       "half-life" =>
         options.half_life = HalfLife.of(parse_duration(value)) else fail Rejection.bad_option
-      else => fail Rejection.bad_option
+      "from" => options.from = parse_time(value)
+      "before" => options.before = parse_time(value)
+      else => panic("an allowed option isn't handled")
     }
+  }
+
+  if (options.from, options.before) is (some(start), some(end)) and end < start {
+    fail Rejection.bad_option
   }
 
   options
@@ -108,4 +119,5 @@ fn parse_duration(word: Str) -> Duration {
 fn parse_token(word: Str) -> Token { Token.of(word) else fail Rejection.bad_name }
 fn parse_campaign(word: Str) -> Campaign { Campaign.of(word) else fail Rejection.bad_name }
 fn parse_id(word: Str) -> EntryId { EntryId.of(word) else fail Rejection.bad_name }
+fn parse_rule(word: Str) -> Rule { Rule.from_name(word) else fail Rejection.bad_rule }
 fn parse_time(word: Str) -> Moment { time.parse(word) else fail Rejection.bad_time }

@@ -21,6 +21,15 @@ test "each event's words go in the right fields" {
 }
 
 expect parse_event("EXPLAIN e1") fails :forbidden
+expect parse_query("RANK") fails :bad_arguments
+expect parse_query("RANK best") fails :bad_rule
+expect parse_query("RANK last from=today") fails :bad_time
+
+expect parse_query(
+  "RANK last from=2027-01-02T00:00:00Z before=2027-01-01T00:00:00Z"
+) fails :bad_option
+
+expect parse_query("EXPLAIN e1 from=2027-01-02T00:00:00Z") fails :bad_option
 expect parse_query("EXPLAIN") fails :bad_arguments
 expect parse_query("EXPLAIN e1").options == Options { window: 720h, half_life: 168h }
 

@@ -1,10 +1,22 @@
 // What planners ask.
-import ./credit { HalfLife }
-import ./events { EntryId }
+import ./credit { HalfLife, Rule }
+import ./events { Entry, EntryId }
 import ./journeys { Window }
 
 pub data Query { question: Question, options: Options }
 
-pub type Question = explain(EntryId)
+pub type Question = explain(EntryId) | rank(Rule)
 
-pub data Options { window: Window = 24h * 30, half_life: HalfLife = 24h * 7 }
+pub data Options {
+  window: Window = 24h * 30,
+  half_life: HalfLife = 24h * 7,
+  from: Moment? = none,
+  before: Moment? = none,
+}
+
+// Whether a report includes the entry. Periods that meet have no entry in common.
+pub fn Options.covers(self, entry: Entry) -> Bool {
+  is_too_early = @from is some(start) and entry.at < start
+  is_too_late = @before is some(end) and entry.at >= end
+  not is_too_early and not is_too_late
+}

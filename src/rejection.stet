@@ -4,6 +4,7 @@ pub table Rejection | code: Str {
   bad_arguments     | "bad-arguments"
   bad_name          | "bad-name"
   bad_time          | "bad-time"
+  bad_rule          | "bad-rule"
   bad_option        | "bad-option"
   no_such_entry     | "no-such-entry"
   timed_out         | "timed-out"

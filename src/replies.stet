@@ -6,10 +6,12 @@ import ./journeys
 import ./queries { Options, Query }
 import ./rejection { Rejection }
 import ./state { State }
+import ./totals { add_up, Totals }
 
 pub fn answer(state: State, query: Query) -> Text {
   lines = match query.question {
     :explain(id) => explanation(state, id, query.options)
+    :rank(rule) => ranking(add_up(state, query.options), rule)
   }
 
   var reply = "OK {lines.size}\n"
@@ -36,6 +38,28 @@ fn explanation(state: State, id: EntryId, options: Options) -> List<Text> {
   unclaimed = if journey.is_claimed() { 0 } else { credit.entry_worth }
   lines.push("enter {entry.token} {id} {Timestamp.of(entry.at)} unclaimed={unclaimed}")
   lines
+}
+
+fn ranking(sums: Totals, rule: Rule) -> List<Text> {
+  var lines: List<Text> = [total_line(sums)]
+  for campaign, place in sums.ranking(rule) {
+    earnings = sums.campaigns[campaign]
+    lines.push(
+      "{place} {campaign} {portion(earnings.credit(rule), sums)} invited={earnings.invited_credit(rule)}"
+    )
+  }
+
+  lines
+}
+
+fn total_line(sums: Totals) -> Text {
+  "total entries={sums.entries} unclaimed={sums.unclaimed} credit={sums.credit()}"
+}
+
+// Shows an amount, and how much that is of all the campaigns' credit.
+fn portion(amount: Int, sums: Totals) -> Text {
+  percent = if amount == 0 { 0.0 } else { 100.0 * F64(amount) / F64(sums.credit()) }
+  "credit={amount} percent={percent.to_fixed(1)}"
 }
 
 fn for_each_rule(value: fn(Rule) -> Text) -> Text {
