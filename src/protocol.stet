@@ -15,7 +15,7 @@ pub fn parse_sign_in(line: [u8]) -> (Role, Text)? {
 
 table role_for(command: Str) -> Role? {
   "VIEW" or "CLICK" or "INVITE" or "ENTER" => :sender
-  "EXPLAIN" or "RANK"                      => :planner
+  "EXPLAIN" or "RANK" or "COMPARE"         => :planner
   else                                     => none
 }
 
@@ -65,6 +65,7 @@ pub fn parse_query(line: [u8]) -> Query {
   (question, options) = match words {
     ["EXPLAIN", id, ..] =>
       (Question.explain(parse_id(id)), parse_options(words[2..], entry_options))
+    ["COMPARE", ..] => (Question.compare, parse_options(words[1..], total_options))
     ["RANK", rule, ..] =>
       (Question.rank(parse_rule(rule)), parse_options(words[2..], total_options))
     else => fail Rejection.bad_arguments

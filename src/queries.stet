@@ -5,7 +5,7 @@ import ./journeys { Window }
 
 pub data Query { question: Question, options: Options }
 
-pub type Question = explain(EntryId) | rank(Rule)
+pub type Question = explain(EntryId) | rank(Rule) | compare
 
 pub data Options {
   window: Window = 24h * 30,

@@ -12,6 +12,7 @@ pub fn answer(state: State, query: Query) -> Text {
   lines = match query.question {
     :explain(id) => explanation(state, id, query.options)
     :rank(rule) => ranking(add_up(state, query.options), rule)
+    :compare => comparison(add_up(state, query.options))
   }
 
   var reply = "OK {lines.size}\n"
@@ -30,7 +31,7 @@ fn explanation(state: State, id: EntryId, options: Options) -> List<Text> {
   var lines = journey.steps().sorted_by(step => step.order()).map(step => match step {
     :invitation(sent, _) => "invite {sent.inviter} {sent.guest} {Timestamp.of(sent.at)}"
     :contact(ad) => {
-      amounts = for_each_rule(rule => "{earnings[rule].get(ad) else 0}")
+      amounts = for_each_rule(rule => earnings[rule].get(ad) else 0)
       "{ad.kind.name} {ad.token} {ad.campaign} {Timestamp.of(ad.at)} {amounts}"
     }
   })
@@ -52,6 +53,28 @@ fn ranking(sums: Totals, rule: Rule) -> List<Text> {
   lines
 }
 
+// The campaigns that depend most on the choice of rule come first.
+fn comparison(sums: Totals) -> List<Text> {
+  var lines: List<Text> = [total_line(sums)]
+  for i, from in Rule.all {
+    for to in Rule.all[i + 1..] {
+      lines.push("moved {from.name} {to.name} {portion(sums.moved(from, to), sums)}")
+    }
+  }
+
+  rankings = Rule.all.map(rule => sums.ranking(rule))
+  for campaign in sums.campaigns.keys().sorted_by(name => (-sums.campaigns[name].swing(), name)) {
+    earnings = sums.campaigns[campaign]
+    credits = for_each_rule(rule => earnings.credit(rule))
+    places = rankings.map(place_of => "{place_of[campaign]}").join("/")
+    lines.push(
+      "campaign {campaign} claims={earnings.claims} {credits} places={places} swing={earnings.swing()}"
+    )
+  }
+
+  lines
+}
+
 fn total_line(sums: Totals) -> Text {
   "total entries={sums.entries} unclaimed={sums.unclaimed} credit={sums.credit()}"
 }
@@ -62,6 +85,6 @@ fn portion(amount: Int, sums: Totals) -> Text {
   "credit={amount} percent={percent.to_fixed(1)}"
 }
 
-fn for_each_rule(value: fn(Rule) -> Text) -> Text {
-  Rule.all.map(rule => "{rule.name}={value(rule)}").join(" ")
+fn for_each_rule(amount: fn(Rule) -> Int) -> Text {
+  Rule.all.map(rule => "{rule.name}={amount(rule)}").join(" ")
 }

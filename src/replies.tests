@@ -1,6 +1,6 @@
 import ./events { Event }
 import ./protocol
-import ./samples { click, enter, invite, state_of, view }
+import ./samples { click, enter, invite, people, random_history, state_of, view }
 
 // Ann saw a poster and then clicked a banner. Between the two she invited Bob. Cy only heard the
 // radio, and Di came by herself.
@@ -67,3 +67,52 @@ test "a shorter window leaves more entries unclaimed" {
 }
 
 expect ask([], "RANK last") == "OK 1\ntotal entries=0 unclaimed=0 credit=0"
+
+test "a comparison shows how much credit the choice of rule moves" {
+  expect ask(game, "COMPARE") == """
+    OK 7
+    total entries=4 unclaimed=1 credit=3000000
+    moved first last credit=1000000 percent=33.3
+    moved first recency credit=666667 percent=22.2
+    moved last recency credit=333333 percent=11.1
+    campaign banner claims=1 first=0 last=1000000 recency=666667 places=3/1/3 swing=1000000
+    campaign poster claims=2 first=2000000 last=1000000 recency=1333333 places=1/1/1 swing=1000000
+    campaign radio claims=1 first=1000000 last=1000000 recency=1000000 places=2/1/2 swing=0
+    """
+}
+
+test "nothing moves when no entry is claimed" {
+  expect ask([enter("di", "e1", 1)], "COMPARE") == """
+    OK 4
+    total entries=1 unclaimed=1 credit=0
+    moved first last credit=0 percent=0.0
+    moved first recency credit=0 percent=0.0
+    moved last recency credit=0 percent=0.0
+    """
+}
+
+// Adds up a field, in the lines that have a certain word.
+fn sum_of(reply: Str, word: Str, field: Str) -> Int {
+  words = reply.lines().filter(line => line.words().has(word)).flat_map(line => line.words().list())
+  words.filter_map(each => each.strip_prefix("{field}=")?.to_int()).sum()
+}
+
+test "rankings, comparisons and explanations agree, and account for every entry" (
+  seed: u64,
+  rule: Rule,
+) {
+  history = random_history(seed) + people.map(person => enter(person, EntryId("{person}"), 8))
+  ranked = ask(history, "RANK {rule.name} window=5d")
+  compared = ask(history, "COMPARE window=5d")
+  explained = people.map(person => ask(history, "EXPLAIN {person} window=5d")).join("\n")
+
+  for campaign in ["banner", "poster", "radio"] {
+    earned = sum_of(explained, campaign, rule.name)
+    expect sum_of(ranked, campaign, "credit") == earned
+    expect sum_of(compared, campaign, rule.name) == earned
+  }
+
+  unclaimed = sum_of(explained, "enter", "unclaimed")
+  expect sum_of(compared, "total", "unclaimed") * 1_000_000 == unclaimed
+  expect sum_of(compared, "campaign", rule.name) + unclaimed == 5_000_000
+}

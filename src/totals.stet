@@ -17,6 +17,12 @@ pub fn Earnings.credit(self, rule: Rule) -> Int { @credits[Int(rule)] }
 // The part of the credit that came through invitations.
 pub fn Earnings.invited_credit(self, rule: Rule) -> Int { @invited_credits[Int(rule)] }
 
+// How much more it earns under its best rule than under its worst.
+pub fn Earnings.swing(self) -> Int {
+  [a, b, c] = @credits
+  max(a, max(b, c)) - min(a, min(b, c))
+}
+
 pub type Totals {
   pub readonly entries: Int = 0,
   pub readonly unclaimed: Int = 0,
@@ -103,4 +109,9 @@ pub fn Totals.ranking(self, rule: Rule) -> Map<Campaign, Int> {
   }
 
   places
+}
+
+// The credit that some campaigns lose, and the others gain, if one rule replaces the other.
+pub fn Totals.moved(self, from: Rule, to: Rule) -> Int {
+  @campaigns.values().sum(earnings => max(earnings.credit(from) - earnings.credit(to), 0))
 }
