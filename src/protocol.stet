@@ -15,7 +15,7 @@ pub fn parse_sign_in(line: [u8]) -> (Role, Text)? {
 
 table role_for(command: Str) -> Role? {
   "VIEW" or "CLICK" or "INVITE" or "ENTER" => :sender
-  "EXPLAIN" or "RANK" or "COMPARE"         => :planner
+  "EXPLAIN" or "RANK" or "COMPARE" or "UNCLAIMED" => :planner
   else                                     => none
 }
 
@@ -59,6 +59,7 @@ fn parse_contact(kind: ContactKind, token: Str, campaign: Str, at: Str) -> Conta
 
 const entry_options: [Str] = ["window", "half-life"]
 const total_options: [Str] = ["window", "half-life", "from", "before"]
+const list_options: [Str] = ["window", "from", "before", "after"]
 
 pub fn parse_query(line: [u8]) -> Query {
   words = words_from(:planner, line)
@@ -66,6 +67,7 @@ pub fn parse_query(line: [u8]) -> Query {
     ["EXPLAIN", id, ..] =>
       (Question.explain(parse_id(id)), parse_options(words[2..], entry_options))
     ["COMPARE", ..] => (Question.compare, parse_options(words[1..], total_options))
+    ["UNCLAIMED", ..] => (Question.unclaimed, parse_options(words[1..], list_options))
     ["RANK", rule, ..] =>
       (Question.rank(parse_rule(rule)), parse_options(words[2..], total_options))
     else => fail Rejection.bad_arguments
@@ -85,6 +87,7 @@ fn parse_options(words: [Str], allowed: [Str]) -> Options {
         options.half_life = HalfLife.of(parse_duration(value)) else fail Rejection.bad_option
       "from" => options.from = parse_time(value)
       "before" => options.before = parse_time(value)
+      "after" => options.after = parse_id(value)
       else => panic("an allowed option isn't handled")
     }
   }

@@ -5,13 +5,14 @@ import ./journeys { Window }
 
 pub data Query { question: Question, options: Options }
 
-pub type Question = explain(EntryId) | rank(Rule) | compare
+pub type Question = explain(EntryId) | rank(Rule) | compare | unclaimed
 
 pub data Options {
   window: Window = 24h * 30,
   half_life: HalfLife = 24h * 7,
   from: Moment? = none,
   before: Moment? = none,
+  after: EntryId? = none,  // where the previous page of a list ended
 }
 
 // Whether a report includes the entry. Periods that meet have no entry in common.

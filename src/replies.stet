@@ -1,17 +1,21 @@
 // Writes the answers to planners' queries.
 import time { Timestamp }
 import ./credit { Rule }
-import ./events { EntryId }
+import ./events { Entry, EntryId }
 import ./journeys
 import ./queries { Options, Query }
 import ./rejection { Rejection }
 import ./state { State }
 import ./totals { add_up, Totals }
+import ./unclaimed { Page }
+
+const page_size = 1_000
 
 pub fn answer(state: State, query: Query) -> Text {
   lines = match query.question {
     :explain(id) => explanation(state, id, query.options)
     :rank(rule) => ranking(add_up(state, query.options), rule)
+    :unclaimed => unclaimed_list(unclaimed.find(state, query.options, page_size))
     :compare => comparison(add_up(state, query.options))
   }
 
@@ -37,7 +41,7 @@ fn explanation(state: State, id: EntryId, options: Options) -> List<Text> {
   })
 
   unclaimed = if journey.is_claimed() { 0 } else { credit.entry_worth }
-  lines.push("enter {entry.token} {id} {Timestamp.of(entry.at)} unclaimed={unclaimed}")
+  lines.push("{entry_line(id, entry)} unclaimed={unclaimed}")
   lines
 }
 
@@ -73,6 +77,17 @@ fn comparison(sums: Totals) -> List<Text> {
   }
 
   lines
+}
+
+fn unclaimed_list(page: Page) -> List<Text> {
+  var lines =
+    page.entries.map(found => "{entry_line(found.id, found.entry)} reason={found.reason.code}")
+  if page.next_after is some(id) { lines.push("more after={id}") }
+  lines
+}
+
+fn entry_line(id: EntryId, entry: Entry) -> Text {
+  "enter {entry.token} {id} {Timestamp.of(entry.at)}"
 }
 
 fn total_line(sums: Totals) -> Text {

@@ -97,10 +97,7 @@ fn sum_of(reply: Str, word: Str, field: Str) -> Int {
   words.filter_map(each => each.strip_prefix("{field}=")?.to_int()).sum()
 }
 
-test "rankings, comparisons and explanations agree, and account for every entry" (
-  seed: u64,
-  rule: Rule,
-) {
+test "the four reports agree, and account for every entry" (seed: u64, rule: Rule) {
   history = random_history(seed) + people.map(person => enter(person, EntryId("{person}"), 8))
   ranked = ask(history, "RANK {rule.name} window=5d")
   compared = ask(history, "COMPARE window=5d")
@@ -114,5 +111,38 @@ test "rankings, comparisons and explanations agree, and account for every entry"
 
   unclaimed = sum_of(explained, "enter", "unclaimed")
   expect sum_of(compared, "total", "unclaimed") * 1_000_000 == unclaimed
+  expect ask(history, "UNCLAIMED window=5d").count("reason=") * 1_000_000 == unclaimed
   expect sum_of(compared, "campaign", rule.name) + unclaimed == 5_000_000
+}
+
+test "each unclaimed entry is listed with its reason" {
+  history = [
+    view("ann", "poster", 1),
+    view("ann", "poster", 41),
+    view("bob", "poster", 1),
+    invite("ann", "bob", 20),
+    click("cy", "banner", 41),
+    invite("di", "di", 20),
+    view("ed", "radio", 20),
+  ]
+  entries = people.map(person => enter(person, EntryId("e-{person}"), 40))
+  expect ask(entries + history, "UNCLAIMED") == """
+    OK 4
+    enter ann e-ann 1970-02-10T00:00:00Z reason=too-old
+    enter bob e-bob 1970-02-10T00:00:00Z reason=word-of-mouth
+    enter cy e-cy 1970-02-10T00:00:00Z reason=too-late
+    enter di e-di 1970-02-10T00:00:00Z reason=no-contact
+    """
+  expect ask(entries + history, "UNCLAIMED window=39d").starts_with("OK 2\nenter cy ")
+  expect ask(entries + history, "UNCLAIMED before=1970-02-10T00:00:00Z") == "OK 0"
+}
+
+test "a long list of unclaimed entries comes in pages" {
+  history = List.filled_by(1_001, i => enter("ann", EntryId(i.zero_pad(4)), 0))
+  first_page = ask(history, "UNCLAIMED")
+  expect first_page.starts_with("OK 1001\nenter ann 0000 ")
+    and first_page.ends_with("\nmore after=0999")
+  expect ask(history, "UNCLAIMED after=0999")
+    == "OK 1\nenter ann 1000 1970-01-01T00:00:00Z reason=no-contact"
+  expect not ask(history, "UNCLAIMED after=0000").contains("more")
 }

@@ -1,0 +1,57 @@
+// Finds the entries that no campaign can claim, and says why.
+import ./events { Entry, EntryId, Period, Token }
+import ./journeys { Window }
+import ./queries { Options }
+import ./state { State }
+
+// An entry gets the first reason that applies.
+pub table Reason | code: Str {
+  word_of_mouth  | "word-of-mouth"  // A friend's invitation is in the window, but leads to no ad.
+  too_old        | "too-old"        // The entrant was reached before the window.
+  too_late       | "too-late"       // The entrant was reached after the entry.
+  no_contact     | "no-contact"
+}
+
+pub data Unclaimed { id: EntryId, entry: Entry, reason: Reason }
+
+// If more entries follow, `next_after` is the id to go on from.
+pub data Page { entries: List<Unclaimed>, next_after: EntryId? }
+
+// The entries come in order of their ids.
+pub fn find(state: State, options: Options, page_size: Int) -> Page {
+  require page_size > 0
+
+  var entries = List<Unclaimed>()
+  all = state.entries.all()
+  for row in if options.after is some(id) { all.after(id) } else { all } {
+    entry = row.value()
+    if not options.covers(entry) or journeys.assemble(state, entry, options.window).is_claimed() {
+      continue
+    }
+
+    if entries.size == page_size {
+      return Page { next_after: entries[page_size - 1].id, entries }
+    }
+
+    entries.push(Unclaimed {
+      id: row.key(),
+      entry,
+      reason: reason_for(state, entry, options.window),
+    })
+  }
+
+  Page { entries, next_after: none }
+}
+
+fn reason_for(state: State, entry: Entry, window: Window) -> Reason {
+  Entry { token, at } = entry
+  if was_reached(state, token, Period { first: at - window, last: at }) { return :word_of_mouth }
+  if was_reached(state, token, Period { first: at - forever, last: at }) { return :too_old }
+  if was_reached(state, token, Period { first: at, last: at + forever }) { return :too_late }
+  :no_contact
+}
+
+fn was_reached(state: State, token: Token, period: Period) -> Bool {
+  not state.contacts_of(token, period).is_empty()
+    or state.invitations_to(token, period).any(invitation => invitation.inviter != token)
+}
