@@ -1,7 +1,7 @@
 // These tests run the real main on a simulated network, disk and clock.
 import tasks
 import server/scenarios {
-  checkpoint, close, power_loss, send_sigterm, set_disk_fault, start, write_bytes,
+  checkpoint, close, power_loss, send_sigterm, set_disk_fault, start, wait, write_bytes,
 }
 
 with scenarios
@@ -172,5 +172,72 @@ test "times keep their microseconds through a restart, so a retry still counts o
     expect ask("EXPLAIN e1") == before
     expect send(lines) == "OK\nOK\nOK\nOK"
     expect ask("EXPLAIN e1") == before
+  })
+}
+
+test "each line of a batch gets its own reply, even if a later line ends the connection" {
+  lines = """
+    ENTER ann e1 2027-01-05T12:00:00Z
+    ENTER bob e1 2027-01-05T12:00:00Z
+    VIEW ann poster yesterday
+    VIEW ann poster 2027-01-04T12:00:00Z
+    {"x".repeat(1_025)}
+    """
+  with_server(() => {
+    expect send(lines) == "OK\nERR conflict\nERR bad-time\nOK\nERR too-long"
+    expect ask("RANK first").contains("total entries=1 unclaimed=0 ")
+  })
+}
+
+fn visit(name: Str) -> Text {
+  "VIEW {name} poster 2027-01-04T12:00:00Z\nENTER {name} e-{name} 2027-01-05T12:00:00Z"
+}
+
+test "whatever fails, confirmed events are kept, and resent ones count once" {
+  with_server(() => {
+    // Two senders report the same visit, so one may be told OK for what the other is saving.
+    answers = simulate(() => tasks.map(["site", "mirror"], sender => send(visit("ann"), sender)))
+    expected = """
+      OK 2
+      total entries=1 unclaimed=0 credit=1000000
+      1 poster credit=1000000 percent=100.0 invited=0
+      """
+    if answers.has("OK\nOK") { expect ask("RANK recency") == expected }
+
+    expect send(visit("ann")) == "OK\nOK"
+    power_loss()
+    start([])
+    expect ask("RANK recency") == expected
+  })
+}
+
+test "a report adds up while senders are at work" {
+  with_server(() => {
+    (_, report) = simulate(
+      only: [],
+      () => tasks.all(
+        () => tasks.map(["ann", "bob"], name => send(visit(name), name)),
+        () => ask("RANK last"),
+      ),
+    )
+    expect [0, 1, 2].any(
+      n => report.lines()[1] == "total entries={n} unclaimed=0 credit={n * 1_000_000}"
+    )
+    expect ask("RANK last").ends_with("1 poster credit=2000000 percent=100.0 invited=0")
+  })
+}
+
+test "a shutdown waits for a save that has begun" {
+  with_server(() => {
+    set_disk_fault(:slow(1s))
+    expect write_bytes("site", "AUTH sender {sender_key}\n", 1s).bytes() == "OK\n"
+    (reply, _) = tasks.all(
+      () => write_bytes("site", visit("ann") + "\n", 10s),
+      () => {
+        wait(100ms)
+        send_sigterm()
+      },
+    )
+    expect reply.bytes() == "OK\nOK\n"
   })
 }

@@ -1,6 +1,5 @@
 // Handles one connection. An event is confirmed only once it's on disk.
 import cores
-import error
 import net
 import tasks
 import server/listener
@@ -14,6 +13,7 @@ import ./replies
 import ./state { database }
 
 const max_line_size = 1_024
+const max_batch_size = 1_000
 const max_running_reports = 4
 const report_time_limit = 2m
 
@@ -25,6 +25,10 @@ pub const options: listener.Options = listener.Options {
 
 // The first line signs the client in, and its role decides which loop serves the rest.
 pub fn handle_connection(edit connection: listener.Connection, keys: AccessKeys) {
+  // Only a sender's key lets a client add events, and only a planner's lets it read reports.
+  claim before save(_) { AccessKeys.verify(role: :sender) returned _ }
+  claim before report(_) { AccessKeys.verify(role: :planner) returned _ }
+
   line = next_line(edit connection)
   role = sign_in(connection.socket, keys, line) catch reason {
     return connection.send(reason.reply())
@@ -49,29 +53,69 @@ fn sign_in(socket: net.Conn, keys: AccessKeys, line: [u8]) -> Role {
   role
 }
 
+// ## Senders
+
+// Lines that have arrived together are saved in one change, so they share one wait for the disk.
 fn serve_sender(edit connection: listener.Connection) {
   loop {
-    line = next_line(edit connection)
-    connection.send(record(line) catch reason { reason.reply() })
+    var batch: List<SenderLine> = [parse_sender_line(next_line(edit connection))]
+    while batch.size < max_batch_size and has_whole_line(connection) {
+      batch.push(parse_sender_line(connection.read_line(max_line_size)))
+    }
+
+    connection.flush()
+    connection.send(save(batch))
   }
 }
+
+// A line that's too long doesn't count, so that those before it are answered before it ends the
+// connection.
+fn has_whole_line(connection: listener.Connection) -> Bool {
+  connection.buffered().first_items(max_line_size).has('\n')
+}
+
+type SenderLine = event(Event) | rejected(Rejection)
+
+fn parse_sender_line(line: [u8]) -> SenderLine {
+  SenderLine.event(protocol.parse_event(line)) catch reason { SenderLine.rejected(reason) }
+}
+
+// Returns a reply for each line.
+fn save(batch: [SenderLine]) -> Text {
+  database.change(
+    rules.no_caller(),
+    (state, _) => reply_to_each(batch, event => state.add(event)),
+  ) catch e {
+    Log.line("can't save events: {e}")
+    reason: Rejection = if e.had_no_effect() { :not_saved } else { :maybe_saved }
+    reply_to_each(batch, _ => fail reason)
+  }
+}
+
+fn reply_to_each(batch: [SenderLine], add: fn(Event) fails Rejection) -> Text {
+  var reply = ""
+  for line in batch {
+    reply.add(match line {
+      :rejected(reason) => reason.reply()
+      :event(event) => {
+        add(event)
+        Text("OK\n")
+      } catch reason {
+        reason.reply()
+      }
+    })
+  }
+
+  reply
+}
+
+// ## Planners
 
 fn serve_planner(edit connection: listener.Connection) {
   loop {
     line = next_line(edit connection)
+    connection.flush()
     connection.send(report(line) catch reason { reason.reply() })
-  }
-}
-
-fn record(line: [u8]) -> Text {
-  save(protocol.parse_event(line))
-  "OK\n"
-}
-
-fn save(event: Event) {
-  database.change(rules.no_caller(), (state, _) => state.add(event)) catch error.Error(e) {
-    Log.line("can't save an event: {e}")
-    fail if e.had_no_effect() { Rejection.not_saved } else { Rejection.maybe_saved }
   }
 }
 
