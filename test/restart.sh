@@ -28,3 +28,8 @@ start_server
 ask 'ENTER bob e1 2027-01-05T12:00:00Z' 'ERR conflict'
 kill "$pid"
 wait "$pid"
+
+# It won't start again with one key in both roles.
+code=0
+PLANNER_KEYS=$SENDER_KEYS timeout 20 "$PROGRAM" --listen "127.0.0.1:$PORT" || code=$?
+[ "$code" = 2 ] || { echo "with a shared key, it exited with $code"; exit 1; }
