@@ -11,6 +11,8 @@ SPEC.md is silent on these. Each says what the program does today.
   entry's own window too.
 - **May one token enter more than once?** Yes. Each entry id is worth a whole entry, and one contact
   can earn from several entries.
+- **Should a chain of invitations be cut off at some depth?** It isn't, since SPEC.md says to follow
+  it to its source. A limit would keep a long chain of bots from making a report time out.
 
 ## Rules that must always hold
 1. Under every rule, an entry's whole-number shares add up to exactly one entry's worth.
@@ -20,3 +22,20 @@ SPEC.md is silent on these. Each says what the program does today.
 5. An event that was confirmed is never lost, and one that's sent again never counts twice.
 6. The order in which events arrive never changes a report.
 7. Only senders can add events, and only planners can read reports.
+
+## Other rules
+- Both ends of a window are inside it: a contact at the moment of the entry counts, and so does one
+  that's exactly a window old.
+- Times are the senders', kept to the microsecond. The server's clock isn't consulted, so a time in
+  the future is accepted.
+- Two events with the same words and time are one event, even from different senders.
+- Names are case-sensitive, and a campaign exists as soon as an event names it.
+- At one moment, invitations come before views, and views before clicks. Then steps go by name.
+- Inviting oneself is accepted, and has no effect.
+- A report lists each campaign that's a step of one of its entries, even if it earns nothing.
+- Campaigns that tie share a place, are listed by name, and the next place is skipped.
+- `COMPARE` lists the largest swing first, and `UNCLAIMED` goes in the order of the ids' bytes.
+- A percentage is of the campaigns' credit, which leaves out unclaimed entries.
+- `moved` compares campaigns' totals, so a gain on one entry cancels a loss on another.
+- Four reports run at once, and another waits up to two minutes for its turn.
+- A silent connection is closed after 30 seconds, or after five minutes once it has signed in.

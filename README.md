@@ -1,4 +1,134 @@
 # Contest Entry Credit Splitter
 
-A TCP server that collects ad views, clicks, invitations and prize-game entries, and shares each
-entry's credit among campaigns.
+A TCP server that collects ad views, clicks, invitations and prize-game entries. It shares each
+entry's credit among campaigns under three rules, and shows how much the choice of rule matters.
+
+## Try it
+In bash:
+
+```bash
+stet build
+sender_key=$(od -An -N16 -tx1 /dev/urandom | tr -d ' ')
+planner_key=$(od -An -N16 -tx1 /dev/urandom | tr -d ' ')
+SENDER_KEYS=site:$sender_key PLANNER_KEYS=pat:$planner_key tmp/main --listen 127.0.0.1:7400 &
+sleep 1
+
+exec 3<> /dev/tcp/127.0.0.1/7400
+echo "AUTH sender $sender_key
+VIEW ann poster 2027-01-01T09:00:00Z
+INVITE ann bob 2027-01-02T09:00:00Z
+CLICK ann banner 2027-01-08T09:00:00Z
+ENTER ann e1 2027-01-08T09:05:00Z
+ENTER bob e2 2027-01-08T10:00:00Z
+ENTER cy e3 2027-01-08T11:00:00Z" >&3
+head -n 7 <&3 > /dev/null
+
+exec 3<> /dev/tcp/127.0.0.1/7400
+printf '%s\n' "AUTH planner $planner_key" COMPARE UNCLAIMED 'EXPLAIN e2' 'RANK last' >&3
+head -n 18 <&3
+kill $!
+```
+```text
+OK
+OK 6
+total entries=3 unclaimed=1 credit=2000000
+moved first last credit=1000000 percent=50.0
+moved first recency credit=666667 percent=33.3
+moved last recency credit=333333 percent=16.7
+campaign banner claims=1 first=0 last=1000000 recency=666667 places=2/1/2 swing=1000000
+campaign poster claims=2 first=2000000 last=1000000 recency=1333333 places=1/1/1 swing=1000000
+OK 1
+enter cy e3 2027-01-08T11:00:00Z reason=no-contact
+OK 3
+view ann poster 2027-01-01T09:00:00Z first=1000000 last=1000000 recency=1000000
+invite ann bob 2027-01-02T09:00:00Z
+enter bob e2 2027-01-08T10:00:00Z unclaimed=0
+OK 3
+total entries=3 unclaimed=1 credit=2000000
+1 banner credit=1000000 percent=50.0 invited=0
+1 poster credit=1000000 percent=50.0 invited=1000000
+```
+
+`SENDER_KEYS` and `PLANNER_KEYS` hold `name:key` pairs, separated by commas. Events are saved in the
+folder that `DATA` names, or in ./data. Use one folder for each game.
+
+## How credit is shared
+An entry is worth **1,000,000**. A *contact* is a view or a click. An entry's *steps* are the
+entrant's contacts and the invitations that they got, in the lookback window before the entry. An
+invitation brings in the inviter's steps up to that moment, inside the same window, and so on back.
+
+| Rule | Who gets the credit |
+|-|-|
+| `first` | The earliest contact, whether it was the entrant's or a friend's. |
+| `last` | The entrant's last step. If that's an invitation, the inviter's last step, and so on. |
+| `recency` | All of the entrant's steps, by weights that halve with each half-life of age. An invitation's share is divided again among the inviter's steps. Leftover units go to the largest remainders. |
+
+An invitation is passed over if it leads to no contact, or back to someone who's already on its
+chain. A step that several chains lead to counts once, with the chain that reached the entrant last.
+An entry with no steps is *unclaimed*.
+
+## The protocol
+A request is a line of words. The first is `AUTH sender KEY` or `AUTH planner KEY`. A client may send
+many lines without waiting, as long as it also reads the replies, which come in order.
+
+Tokens, campaigns and entry ids are 1 to 128 ASCII letters, digits or `-_.:+/=`. Times are RFC 3339.
+
+**Senders** get `OK` once an event is on disk. Events may come in any order, and it's always safe to
+send one again.
+
+    VIEW token campaign time      INVITE inviter-token guest-token time
+    CLICK token campaign time     ENTER token entry-id time
+
+**Planners** get `OK n`, and then n lines.
+
+| Query | What it shows |
+|-|-|
+| `RANK rule` | Each campaign's place, its credit, and the part that came through invitations. |
+| `COMPARE` | The credit that's `moved` between campaigns if one rule replaces another. For each campaign: the entries that it `claims` if it counts alone, its credit and place under each rule, and its `swing` from best rule to worst. |
+| `UNCLAIMED` | Unclaimed entries, 1,000 at a time. If the last line is `more after=ID`, ask again with that option. The reason is the first that fits: `word-of-mouth` (invited, with no ad behind it), `too-old` (reached before the window), `too-late` (reached after entering) or `no-contact`. |
+| `EXPLAIN entry-id` | The entry's steps, and what each earns under each rule. |
+
+| Option | Meaning | For |
+|-|-|-|
+| `window=30d` | The lookback window, in `s`, `m`, `h` or `d`. This is the default. | all |
+| `half-life=7d` | The half-life for `recency`. This is the default. | all but `UNCLAIMED` |
+| `from=TIME`, `before=TIME` | Only the entries that were made in that period. | all but `EXPLAIN` |
+
+| `ERR` and | Meaning |
+|-|-|
+| `sign-in-first`, `bad-key`, `too-long` | The client didn't sign in, or a line was over 1,024 bytes. The connection closes. |
+| `unknown-command`, `bad-arguments`, `bad-name`, `bad-time`, `bad-rule`, `bad-option` | The line is malformed. |
+| `forbidden` | The command belongs to the other role. |
+| `conflict` | That entry id already has another token or time. |
+| `no-such-entry` | No entry has that id. |
+| `not-saved`, `maybe-saved` | The disk failed, or it or memory is full. Send the event again later. |
+| `busy` | There are too many connections, reports or wrong keys. Try later. |
+| `timed-out` | The report ran for two minutes. Ask for a shorter period or window. |
+
+## What's proved, and what isn't
+**Proved:**
+- Under every rule, a claimed entry's shares add up to exactly 1,000,000, and none is negative. An
+  unclaimed entry has no shares.
+- No share goes to a contact that's after the entry or before its window, however many invitations
+  away it is. This rests on the first run-time check below.
+- No stretch of anyone's history is brought into an entry's steps twice, and the invitations that
+  are followed never form a circle.
+- In the totals behind `RANK` and `COMPARE`, the campaigns' credit under each rule is exactly one
+  entry's worth for each entry that's counted and isn't unclaimed.
+- A connection saves nothing until it has passed the key check as a sender, and gets no report until
+  it has passed it as a planner. The key check itself is only tested.
+
+**Checked at run time:** a lookup returns only events from the period that was asked for, and no
+change alters or removes a saved event.
+
+**Only tested:** that all of the right steps are found and each rule favors the right ones (against a
+slow model, with ties and circles); that repeats and the order of arrival change nothing; parsing,
+places, reasons and the text of replies; and that confirmed events survive crashes and disk faults.
+
+## Limits
+- On one core, two million events took 11 s to collect and 85 MB to hold, and `COMPARE` took 1.6 s.
+  Every event stays in memory, and none is ever deleted.
+- A report traces each entry afresh. So if tens of thousands of entries each have tens of thousands
+  of steps, as in a long chain of bots, it times out. Senders are still served meanwhile.
+- Connections aren't encrypted, so use a private network or a tunnel. Senders are trusted to tell
+  the truth, and have no quotas.
