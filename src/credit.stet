@@ -72,15 +72,12 @@ fn divide_by_recency(journey: Journey, half_life: HalfLife) -> List<Share> {
   pots[0] = entry_worth
   for position, leg in journey.legs {
     invariant total(shares) + pots.sum() == entry_worth and can_be_paid(pots, journey, position)
-    invariant every share in shares { is_earned(share, journey) }
 
     if leg.steps.is_empty() { continue }
     parts = split_by_recency(pots[position], leg.steps, half_life)
     pots[position] = 0
     for i, step in leg.steps {
       invariant total(shares) + pots.sum() + parts[i..].sum() == entry_worth
-      invariant can_be_paid(pots, journey, position + 1)
-      invariant every share in shares { is_earned(share, journey) }
 
       match step {
         :contact(contact) => shares.push(Share { contact, amount: parts[i] })

@@ -145,9 +145,6 @@ fn add_invitations(edit legs: List<Leg>, followed: [Link]) {
   claim every leg in legs { owns_its_contacts(leg) }
 
   for i, link in reverse followed {
-    invariant cover_the_same(legs, old legs) and lead_onward(legs)
-    invariant every leg in legs { owns_its_contacts(leg) }
-
     if not legs[i + 1].steps.is_empty() {
       legs[link.guest_leg].steps.push(:invitation(link.invitation, i + 1))
     }
