@@ -111,8 +111,8 @@ send one again.
   unclaimed entry has no shares.
 - No share goes to a contact that's after the entry or before its window, however many invitations
   away it is. This rests on the first run-time check below.
-- No stretch of anyone's history is brought into an entry's steps twice, and the invitations that
-  are followed never form a circle.
+- However people invite each other, nobody's contacts from one stretch of time are brought into an
+  entry's steps twice.
 - In the totals behind `RANK` and `COMPARE`, the campaigns' credit under each rule is exactly one
   entry's worth for each entry that's counted and isn't unclaimed.
 - A connection saves nothing until it has passed the key check as a sender, and gets no report until
@@ -122,8 +122,9 @@ send one again.
 change alters or removes a saved event.
 
 **Only tested:** that all of the right steps are found and each rule favors the right ones (against a
-slow model, with ties and circles); that repeats and the order of arrival change nothing; parsing,
-places, reasons and the text of replies; and that confirmed events survive crashes and disk faults.
+slow model); that circles, repeats and the order of arrival move no credit between campaigns; which
+entries a report counts; parsing, places, reasons and the text of replies; and that confirmed events
+survive crashes and disk faults.
 
 ## Limits
 - On one core, two million events took 11 s to collect and 85 MB to hold, and `COMPARE` took 1.6 s.

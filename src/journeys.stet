@@ -42,7 +42,7 @@ pub type Journey {
   claim every leg in @legs {
     is_in_window(leg, @entry, @window) and owns_its_contacts(leg)
   }
-  // No moment of anyone's history is counted twice.
+  // Nobody's contacts from one moment are in two legs.
   claim are_disjoint(@legs)
   // Invitations only lead onward, so never in a circle.
   claim lead_onward(@legs)
