@@ -1,5 +1,7 @@
 // The saved events. Nothing that's worked out from them is saved, so a late event can't leave a
 // report out of date.
+part proofs/key_order
+
 import server/saved_state
 import server/store
 import ./events { Campaign, Contact, ContactKind, Entry, EntryId, Event, Invitation, Period, Token }
@@ -41,22 +43,60 @@ pub fn State.add(edit self, event: Event) {
   }
 }
 
-// The prover can't tell which of these keys a range holds, so both lookups test what they found.
-pub fn State.contacts_of(self, token: Token, period: Period) -> List<Contact> {
-  claim every contact in result { contact.token == token and period.has(contact.at) }
+// ## Lookups
 
-  rows = @contacts.all().from((token, period.first)).through((token, period.last)).to_list()
-  found = rows.map((((_, at, campaign, _), kind)) => Contact { token, kind, campaign, at })
-  if not found.all(contact => period.has(contact.at)) { panic("a walk left its range") }
-  found
+pub spec fn State.has_contact(self, contact: Contact) -> Bool {
+  @contacts.row((contact.token, contact.at, contact.campaign, contact.kind.name)) is not none
+}
+
+pub spec fn State.has_invitation(self, invitation: Invitation) -> Bool {
+  @invitations.row((invitation.guest, invitation.at, invitation.inviter)) is not none
+}
+
+pub fn State.contacts_of(self, token: Token, period: Period) -> List<Contact> {
+  // It finds each of that person's saved contacts in the period, once, and nothing else.
+  claim every contact in result {
+    @has_contact(contact) and contact.token == token and period.first <= contact.at <= period.last
+  }
+
+  claim every contact: Contact {
+    if @has_contact(contact)
+        and contact.token == token
+        and period.first <= contact.at <= period.last {
+      result.has(contact)
+    }
+  }
+
+  claim result.all_distinct(contact => contact)
+
+  proof contacts_go_by_time(token, period.first)
+  proof contacts_go_by_time(token, period.last)
+  theirs = @contacts.all().under(token)
+  keys = theirs.from((token, period.first)).through((token, period.last)).keys()
+  keys.map(((_, at, campaign, kind)) => Contact { token, kind: kind_named(kind), campaign, at })
+}
+
+fn kind_named(name: Str) -> ContactKind {
+  claim result.name == name
+
+  ContactKind.from_name(name) else panic("a contact's key ends with its kind")
 }
 
 // They come in order of time, and then of inviter.
 pub fn State.invitations_to(self, guest: Token, period: Period) -> List<Invitation> {
-  claim every invitation in result { period.has(invitation.at) }
+  claim every sent in result {
+    @has_invitation(sent) and sent.guest == guest and period.first <= sent.at <= period.last
+  }
 
-  keys = @invitations.all().from((guest, period.first)).through((guest, period.last)).keys()
-  found = keys.map(((_, at, inviter)) => Invitation { inviter, guest, at })
-  if not found.all(invitation => period.has(invitation.at)) { panic("a walk left its range") }
-  found
+  claim every sent: Invitation {
+    if @has_invitation(sent) and sent.guest == guest and period.first <= sent.at <= period.last {
+      result.has(sent)
+    }
+  }
+
+  proof invitations_go_by_time(guest, period.first)
+  proof invitations_go_by_time(guest, period.last)
+  theirs = @invitations.all().under(guest)
+  keys = theirs.from((guest, period.first)).through((guest, period.last)).keys()
+  keys.map(((_, at, inviter)) => Invitation { inviter, guest, at })
 }
