@@ -26,15 +26,57 @@ pub State is saved_state.Stored {
     events_are_kept = after.contacts.all_old_rows(before.contacts, _ => false)
       and after.invitations.all_old_rows(before.invitations, _ => false)
       and after.entries.all_old_rows(before.entries, _ => false)
-    tx.guard_rule("an event is never changed or removed", events_are_kept)
+    is_kept = tx.keeps_rule("an event is never changed or removed", events_are_kept)
+    proved require is_kept
   }
+}
+
+pub spec fn State.has_contact(self, contact: Contact) -> Bool {
+  @contacts.row((contact.token, contact.at, contact.campaign, contact.kind.name)) is not none
+}
+
+pub spec fn State.has_invitation(self, invitation: Invitation) -> Bool {
+  @invitations.row((invitation.guest, invitation.at, invitation.inviter)) is not none
+}
+
+pub spec fn State.has(self, event: Event) -> Bool {
+  match event {
+    :contact(contact) => @has_contact(contact)
+    :invitation(invitation) => @has_invitation(invitation)
+    :entry(id, entry) => @entries.row(id) == entry
+  }
+}
+
+pub spec fn State.keeps_rows_of(self, before: State) -> Bool {
+  (every key: ContactKey {
+    if before.contacts.row(key) is some(row) { @contacts.row(key) == row }
+  })
+    and (every key: InvitationKey {
+      if before.invitations.row(key) is not none { @invitations.row(key) is not none }
+    })
+    and (every id: EntryId {
+      if before.entries.row(id) is some(row) { @entries.row(id) == row }
+    })
 }
 
 // Adding the same event again changes nothing, so a sender can always retry.
 pub fn State.add(edit self, event: Event) {
+  // It only refuses an entry whose id belongs to another.
+  claim fails
+    == (event is :entry(id, entry) and (old @entries).row(id) is some(saved) and saved != entry)
+
+  // It saves that event, and no other event appears or is lost.
+  claim every other: Event {
+    @has(other) == ((old self).has(other) or (succeeds and other == event))
+  }
+
+  claim @keeps_rows_of(old self)
+
   match event {
-    :contact(Contact { token, kind, campaign, at }) =>
-      @contacts.put((token, at, campaign, kind.name), kind)
+    :contact(Contact { token, kind, campaign, at }) => {
+      key = (token, at, campaign, Text(kind.name))
+      if not @contacts.has(key) { @contacts.put(key, kind) }
+    }
     :invitation(Invitation { inviter, guest, at }) => @invitations.put((guest, at, inviter), ())
     :entry(id, entry) => match @entries.get(id) {
       none => @entries.insert(id, entry)
@@ -44,14 +86,6 @@ pub fn State.add(edit self, event: Event) {
 }
 
 // ## Lookups
-
-pub spec fn State.has_contact(self, contact: Contact) -> Bool {
-  @contacts.row((contact.token, contact.at, contact.campaign, contact.kind.name)) is not none
-}
-
-pub spec fn State.has_invitation(self, invitation: Invitation) -> Bool {
-  @invitations.row((invitation.guest, invitation.at, invitation.inviter)) is not none
-}
 
 pub fn State.contacts_of(self, token: Token, period: Period) -> List<Contact> {
   // It finds each of that person's saved contacts in the period, once, and nothing else.

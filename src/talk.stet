@@ -10,7 +10,7 @@ import ./events { Event }
 import ./protocol
 import ./rejection { Rejection }
 import ./replies
-import ./state { database }
+import ./state { database, State }
 
 const max_line_size = 1_024
 const max_batch_size = 1_000
@@ -82,14 +82,21 @@ fn parse_sender_line(line: [u8]) -> SenderLine {
 
 // Returns a reply for each line.
 fn save(batch: [SenderLine]) -> Text {
-  database.change(
-    rules.no_caller(),
-    (state, _) => reply_to_each(batch, event => state.add(event)),
-  ) catch e {
+  database.change(rules.no_caller(), (state, _) => add_each(edit state, batch)) catch e {
     Log.line("can't save events: {e}")
     reason: Rejection = if e.had_no_effect() { :not_saved } else { :maybe_saved }
     reply_to_each(batch, _ => fail reason)
   }
+}
+
+fn add_each(edit state: State, batch: [SenderLine]) -> Text {
+  claim state.keeps_rows_of(old state)
+
+  reply_to_each(batch, event => {
+    invariant state.keeps_rows_of(old state)
+
+    state.add(event)
+  })
 }
 
 fn reply_to_each(batch: [SenderLine], add: fn(Event) fails Rejection) -> Text {
