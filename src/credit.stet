@@ -20,6 +20,15 @@ pub fn divide(journey: Journey, rule: Rule, half_life: HalfLife) -> List<Share> 
   // A contact after the entry or outside its window earns nothing, and nobody is left owing.
   claim every share in result { is_earned(share, journey) }
 
+  // Each share goes to one of the journey's contacts, and no contact gets two.
+  claim every share in result { journey.has(share.contact) }
+  claim result.all_distinct(share => share.contact)
+
+  // Under the first rule, no contact came before the one that's paid.
+  claim if rule is :first {
+    every share in result { is_earliest(share.contact, journey) }
+  }
+
   if not journey.is_claimed() { return [] }
   match rule {
     :first => [Share { contact: first_contact(journey), amount: entry_worth }]
@@ -38,9 +47,15 @@ spec fn is_earned(share: Share, journey: Journey) -> Bool {
   share.amount >= 0 and is_in_time(share.contact, journey)
 }
 
+spec fn is_earliest(contact: Contact, journey: Journey) -> Bool {
+  every other: Contact {
+    if journey.has(other) { contact.at <= other.at }
+  }
+}
+
 // The earliest contact of all, whether it was the entrant's or a friend's.
 fn first_contact(journey: Journey) -> Contact {
-  claim is_in_time(result, journey)
+  claim is_in_time(result, journey) and journey.has(result) and is_earliest(result, journey)
 
   journey.contacts().min_by(contact => Step.contact(contact).order())
     else panic("a claimed journey has a contact")
@@ -49,7 +64,7 @@ fn first_contact(journey: Journey) -> Contact {
 // The entrant's last step. If that's an invitation, it's the inviter's last step, and so on.
 fn last_contact(journey: Journey) -> Contact {
   proved require journey.is_claimed()
-  claim is_in_time(result, journey)
+  claim is_in_time(result, journey) and journey.has(result)
 
   var position = 0
   loop {
@@ -67,17 +82,28 @@ fn divide_by_recency(journey: Journey, half_life: HalfLife) -> List<Share> {
   proved require journey.is_claimed()
   claim total(result) == entry_worth
   claim every share in result { is_earned(share, journey) }
+  claim every share in result { journey.has(share.contact) }
+  claim result.all_distinct(share => share.contact)
 
   var shares = List<Share>(), pots = List.filled(journey.legs.size, 0)
   pots[0] = entry_worth
   for position, leg in journey.legs {
     invariant total(shares) + pots.sum() == entry_worth and can_be_paid(pots, journey, position)
+    invariant shares.all_distinct(share => share.contact)
+    invariant every share in shares {
+      any done in 0..position { journey.legs[done].has(share.contact) }
+    }
 
     if leg.steps.is_empty() { continue }
     parts = split_by_recency(pots[position], leg.steps, half_life)
     pots[position] = 0
     for i, step in leg.steps {
       invariant total(shares) + pots.sum() + parts[i..].sum() == entry_worth
+      invariant shares.all_distinct(share => share.contact)
+      invariant every share in shares {
+        (any done in 0..position { journey.legs[done].has(share.contact) })
+          or any done in 0..i { leg.steps[done] == :contact(share.contact) }
+      }
 
       match step {
         :contact(contact) => shares.push(Share { contact, amount: parts[i] })

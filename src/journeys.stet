@@ -44,8 +44,16 @@ pub type Journey {
   }
   // Nobody's contacts from one moment are in two legs.
   claim are_disjoint(@legs)
+  // Nor is a contact in one leg twice.
+  claim every leg in @legs { repeats_no_contact(leg) }
   // Invitations only lead onward, so never in a circle.
   claim lead_onward(@legs)
+
+pub spec fn Leg.has(self, contact: Contact) -> Bool { @steps.has(:contact(contact)) }
+
+pub spec fn Journey.has(self, contact: Contact) -> Bool {
+  any leg in @legs { leg.has(contact) }
+}
 
 spec fn is_in_window(leg: Leg, entry: Entry, window: Duration) -> Bool {
   entry.at - window <= leg.period.first and leg.period.last <= entry.at
@@ -55,6 +63,14 @@ spec fn owns_its_contacts(leg: Leg) -> Bool {
   every step in leg.steps {
     if step is :contact(contact) {
       contact.token == leg.token and leg.period.first <= contact.at <= leg.period.last
+    }
+  }
+}
+
+spec fn repeats_no_contact(leg: Leg) -> Bool {
+  every j in 0..leg.steps.size {
+    every i in 0..j {
+      if leg.steps[j] is :contact(_) { leg.steps[i] != leg.steps[j] }
     }
   }
 }
@@ -92,6 +108,7 @@ pub fn assemble(state: State, entry: Entry, window: Window) -> Journey {
   while waiting.pop() is some(link) {
     invariant legs.size == followed.size + 1 and lead_onward(legs) and are_disjoint(legs)
     invariant every leg in legs { is_in_window(leg, entry, window) and owns_its_contacts(leg) }
+    invariant every leg in legs { repeats_no_contact(leg) }
     invariant every leg in legs {
       covered_until.get(leg.token) is some(until) and leg.period.last <= until
     }
@@ -123,6 +140,10 @@ pub fn assemble(state: State, entry: Entry, window: Window) -> Journey {
 }
 
 fn read_leg(state: State, token: Token, period: Period) -> Leg {
+  claim result.token == token and result.period == period
+  claim owns_its_contacts(result) and repeats_no_contact(result)
+  claim every step in result.steps { step is :contact(_) }
+
   Leg {
     token,
     period,
@@ -140,9 +161,9 @@ fn links_into(state: State, leg: Leg, position: Size) -> List<Link> {
 fn add_invitations(edit legs: List<Leg>, followed: [Link]) {
   proved require legs.size == followed.size + 1 and lead_onward(legs)
   proved require every i in 0..followed.size { followed[i].guest_leg <= i }
-  proved require every leg in legs { owns_its_contacts(leg) }
+  proved require every leg in legs { owns_its_contacts(leg) and repeats_no_contact(leg) }
   claim cover_the_same(legs, old legs) and lead_onward(legs)
-  claim every leg in legs { owns_its_contacts(leg) }
+  claim every leg in legs { owns_its_contacts(leg) and repeats_no_contact(leg) }
 
   for i, link in reverse followed {
     if not legs[i + 1].steps.is_empty() {
@@ -163,10 +184,20 @@ pub fn Journey.steps(self) -> List<Step> { @legs.flat_map(leg => leg.steps) }
 
 pub fn Journey.contacts(self) -> List<Contact> {
   claim every contact in result { @entry.at - @window <= contact.at <= @entry.at }
+  claim every contact: Contact { result.has(contact) == @has(contact) }
 
   var found = List<Contact>()
-  for leg in @legs {
-    for step in leg.steps {
+  for position, leg in @legs {
+    invariant every contact: Contact {
+      found.has(contact) == any i in 0..position { @legs[i].has(contact) }
+    }
+
+    spec before = found
+    for done, step in leg.steps {
+      invariant every contact: Contact {
+        found.has(contact) == (before.has(contact) or leg.steps[..done].has(:contact(contact)))
+      }
+
       if step is :contact(contact) { found.push(contact) }
     }
   }
