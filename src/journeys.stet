@@ -1,6 +1,9 @@
 // Assembles the steps before an entry: the entrant's own, then those of each friend who invited
 // them, and so on back to the source.
+part proofs/search
+
 import ./events { Contact, Entry, Invitation, Period, Token }
+import ./reach
 import ./state { State }
 
 // How long before an entry a step may be.
@@ -99,6 +102,13 @@ data Link { invitation: Invitation, guest_leg: Size }
 pub fn assemble(state: State, entry: Entry, window: Window) -> Journey {
   claim result.entry == entry and result.window == window
 
+  // It has each contact that's behind the entry, and no other. One of those is enough for a claim.
+  claim every contact: Contact {
+    result.has(contact) == reach.is_behind(state, entry, window, contact)
+  }
+
+  claim result.is_claimed() == reach.can_be_claimed(state, entry, window)
+
   lookback = Period { first: entry.at - window, last: entry.at }
   var legs: List<Leg> = [read_leg(state, entry.token, lookback)]
   var covered_until = Map.of_pairs([(entry.token, entry.at)])
@@ -120,6 +130,11 @@ pub fn assemble(state: State, entry: Entry, window: Window) -> Journey {
     invariant every _, until in covered_until { lookback.first <= until }
     invariant every other in waiting { lookback.first <= other.invitation.at }
     invariant every i in 0..followed.size { followed[i].guest_leg <= i }
+    invariant every leg in legs { is_behind_entry(leg, state, entry, window) }
+    invariant every other in waiting { leads_to_entry(other, state, entry) }
+    invariant is_covered(covered_until, entry.token, entry.at)
+    invariant misses_no_contact(state, lookback.first, covered_until, legs)
+    invariant misses_no_invitation(state, lookback.first, covered_until, waiting)
 
     Invitation { inviter, at, .. } = link.invitation
 
@@ -127,6 +142,7 @@ pub fn assemble(state: State, entry: Entry, window: Window) -> Journey {
     covered = covered_until.get(inviter)
     if covered is some(until) and at <= until { continue }
 
+    proof chain_grows(link, state, entry, legs.size)
     first = if covered is some(until) { until + 1us } else { lookback.first }
     leg = read_leg(state, inviter, Period { first, last: at })
     covered_until[inviter] = at
@@ -135,6 +151,12 @@ pub fn assemble(state: State, entry: Entry, window: Window) -> Journey {
     followed.push(link)
   }
 
+  proof search_is_complete(state, entry, window, covered_until)
+  prove every contact: Contact {
+    (any leg in legs { leg.has(contact) }) == reach.is_behind(state, entry, window, contact)
+  }
+
+  prove (any leg in legs { leg.steps.size > 0 }) == reach.can_be_claimed(state, entry, window)
   add_invitations(edit legs, followed)
   Journey { entry, window, legs }
 }
@@ -142,7 +164,10 @@ pub fn assemble(state: State, entry: Entry, window: Window) -> Journey {
 fn read_leg(state: State, token: Token, period: Period) -> Leg {
   claim result.token == token and result.period == period
   claim owns_its_contacts(result) and repeats_no_contact(result)
-  claim every step in result.steps { step is :contact(_) }
+  claim every step in result.steps { step is :contact(ad) and state.has_contact(ad) }
+  claim every ad: Contact {
+    if state.has_contact(ad) and ad.token == token and period.has(ad.at) { result.has(ad) }
+  }
 
   Leg {
     token,
@@ -152,6 +177,19 @@ fn read_leg(state: State, token: Token, period: Period) -> Leg {
 }
 
 fn links_into(state: State, leg: Leg, position: Size) -> List<Link> {
+  claim every link in result {
+    link.guest_leg == position
+      and state.has_invitation(link.invitation)
+      and link.invitation.guest == leg.token
+      and leg.period.has(link.invitation.at)
+  }
+
+  claim every sent: Invitation {
+    if state.has_invitation(sent) and sent.guest == leg.token and leg.period.has(sent.at) {
+      any link in result { link.invitation == sent }
+    }
+  }
+
   state.invitations_to(leg.token, leg.period)
     .map(invitation => Link { invitation, guest_leg: position })
 }
@@ -164,8 +202,14 @@ fn add_invitations(edit legs: List<Leg>, followed: [Link]) {
   proved require every leg in legs { owns_its_contacts(leg) and repeats_no_contact(leg) }
   claim cover_the_same(legs, old legs) and lead_onward(legs)
   claim every leg in legs { owns_its_contacts(leg) and repeats_no_contact(leg) }
+  claim have_the_same_contacts(legs, old legs)
+  claim (legs[0].steps.size > 0) == any leg in old legs { leg.steps.size > 0 }
 
   for i, link in reverse followed {
+    invariant have_the_same_contacts(legs, old legs)
+    invariant (any j in 0..=i { legs[j].steps.size > 0 })
+      == any leg in old legs { leg.steps.size > 0 }
+
     if not legs[i + 1].steps.is_empty() {
       legs[link.guest_leg].steps.push(:invitation(link.invitation, i + 1))
     }
@@ -175,6 +219,12 @@ fn add_invitations(edit legs: List<Leg>, followed: [Link]) {
 spec fn cover_the_same(a: [Leg], b: [Leg]) -> Bool {
   a.size == b.size
     and every i in 0..a.size { a[i].token == b[i].token and a[i].period == b[i].period }
+}
+
+spec fn have_the_same_contacts(a: [Leg], b: [Leg]) -> Bool {
+  a.size == b.size and every i in 0..a.size {
+    every ad: Contact { a[i].has(ad) == b[i].has(ad) }
+  }
 }
 
 // Whether any campaign can claim the entry.

@@ -1,0 +1,36 @@
+// Says which contacts may earn from an entry, in terms of the saved events alone. Only claims use
+// this. It must share no code with journeys.stet, which is proved to find just these contacts.
+import ./events { Contact, Entry, Invitation, Token }
+import ./state { State }
+
+// Whether this person's steps at this moment came in time for the entry. Either they're the
+// entrant, or they went on to start a chain of at most `hops` invitations that reached the entrant.
+pub spec fn leads_to(state: State, entry: Entry, token: Token, at: Moment, hops: Int) -> Bool {
+  decreases max(hops, 0)
+
+  if token == entry.token and at <= entry.at { return true }
+  hops > 0 and any sent: Invitation {
+    state.has_invitation(sent)
+      and sent.inviter == token
+      and at <= sent.at
+      and leads_to(state, entry, sent.guest, sent.at, hops - 1)
+  }
+}
+
+pub spec fn is_behind(state: State, entry: Entry, window: Duration, contact: Contact) -> Bool {
+  state.has_contact(contact)
+    and entry.at - window <= contact.at
+    and any hops: Size { leads_to(state, entry, contact.token, contact.at, hops) }
+}
+
+pub spec fn can_be_claimed(state: State, entry: Entry, window: Duration) -> Bool {
+  any contact: Contact { is_behind(state, entry, window, contact) }
+}
+
+pub proof fn an_own_contact_is_enough(state: State, entry: Entry, window: Duration, ad: Contact) {
+  require state.has_contact(ad), ad.token == entry.token, entry.at - window <= ad.at <= entry.at
+  claim can_be_claimed(state, entry, window)
+
+  prove leads_to(state, entry, ad.token, ad.at, 0)
+  prove is_behind(state, entry, window, ad)
+}
