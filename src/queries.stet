@@ -17,7 +17,14 @@ pub data Options {
 
 // Whether a report includes the entry. Periods that meet have no entry in common.
 pub fn Options.covers(self, entry: Entry) -> Bool {
+  claim result == is_in_period(entry, self)
+
   is_too_early = @from is some(start) and entry.at < start
   is_too_late = @before is some(end) and entry.at >= end
   not is_too_early and not is_too_late
+}
+
+pub spec fn is_in_period(entry: Entry, options: Options) -> Bool {
+  (if options.from is some(start) { start <= entry.at })
+    and (if options.before is some(end) { entry.at < end })
 }

@@ -1,8 +1,9 @@
 // Adds up the credit of many entries, by campaign and by rule.
 import ./credit { entry_worth, HalfLife, Rule, Share }
-import ./events { Campaign, Token }
+import ./events { Campaign, Entry, Token }
 import ./journeys { Journey }
-import ./queries { Options }
+import ./queries { is_in_period, Options }
+import ./reach
 import ./state { State }
 
 // What one campaign earned. The arrays have an amount for each rule.
@@ -37,9 +38,26 @@ spec fn credit_in(campaigns: Map<Campaign, Earnings>, rule: Rule) -> Int {
   campaigns.values().sum(earnings => earnings.credit(rule))
 }
 
+spec fn is_unclaimed(state: State, entry: Entry, options: Options) -> Bool {
+  is_in_period(entry, options) and not reach.can_be_claimed(state, entry, options.window)
+}
+
 pub fn add_up(state: State, options: Options) -> Totals {
+  // Each entry of the period is counted once, and is unclaimed only if no contact is behind it.
+  claim result.entries
+    == state.entries.entries().count(((_, entry)) => is_in_period(entry, options))
+  claim result.unclaimed
+    == state.entries.entries().count(((_, entry)) => is_unclaimed(state, entry, options))
+
+  spec saved = state.entries.entries()
   var totals = Totals {}
   for row in state.entries.all() {
+    invariant totals.entries
+      == saved.count(((id, each)) => is_in_period(each, options) and not _rest.rows_left().has(id))
+    invariant totals.unclaimed == saved.count(
+      ((id, each)) => is_unclaimed(state, each, options) and not _rest.rows_left().has(id)
+    )
+
     entry = row.value()
     if options.covers(entry) {
       totals.add(journeys.assemble(state, entry, options.window), options.half_life)
