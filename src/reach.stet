@@ -1,6 +1,6 @@
 // Says which contacts may earn from an entry, in terms of the saved events alone. Only claims use
 // this. It must share no code with journeys.stet, which is proved to find just these contacts.
-import ./events { Contact, Entry, Invitation, Token }
+import ./events { Campaign, Contact, Entry, Invitation, Token }
 import ./state { State }
 
 // Whether this person's steps at this moment came in time for the entry. Either they're the
@@ -25,6 +25,12 @@ pub spec fn is_behind(state: State, entry: Entry, window: Duration, contact: Con
 
 pub spec fn can_be_claimed(state: State, entry: Entry, window: Duration) -> Bool {
   any contact: Contact { is_behind(state, entry, window, contact) }
+}
+
+pub spec fn can_claim(campaign: Campaign, state: State, entry: Entry, window: Duration) -> Bool {
+  any contact: Contact {
+    contact.campaign == campaign and is_behind(state, entry, window, contact)
+  }
 }
 
 pub proof fn an_own_contact_is_enough(state: State, entry: Entry, window: Duration, ad: Contact) {

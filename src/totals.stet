@@ -1,6 +1,6 @@
 // Adds up the credit of many entries, by campaign and by rule.
 import ./credit { entry_worth, HalfLife, Rule, Share }
-import ./events { Campaign, Entry, Token }
+import ./events { Campaign, Contact, Entry, EntryId, Token }
 import ./journeys { Journey }
 import ./queries { is_in_period, Options }
 import ./reach
@@ -33,6 +33,20 @@ pub type Totals {
   claim every rule: Rule {
     credit_in(@campaigns, rule) == (@entries - @unclaimed) * entry_worth
   }
+  // No campaign has more than the entries that it claims are worth.
+  claim every name: Campaign {
+    every rule: Rule {
+      0 <= credit_of(@campaigns, name, rule) <= claims_of(@campaigns, name) * entry_worth
+    }
+  }
+
+spec fn claims_of(campaigns: Map<Campaign, Earnings>, name: Campaign) -> Int {
+  if campaigns.get(name) is some(earnings) { earnings.claims } else { 0 }
+}
+
+spec fn credit_of(campaigns: Map<Campaign, Earnings>, name: Campaign, rule: Rule) -> Int {
+  if campaigns.get(name) is some(earnings) { earnings.credit(rule) } else { 0 }
+}
 
 spec fn credit_in(campaigns: Map<Campaign, Earnings>, rule: Rule) -> Int {
   campaigns.values().sum(earnings => earnings.credit(rule))
@@ -42,34 +56,65 @@ spec fn is_unclaimed(state: State, entry: Entry, options: Options) -> Bool {
   is_in_period(entry, options) and not reach.can_be_claimed(state, entry, options.window)
 }
 
-pub fn add_up(state: State, options: Options) -> Totals {
-  // Each entry of the period is counted once, and is unclaimed only if no contact is behind it.
-  claim result.entries
-    == state.entries.entries().count(((_, entry)) => is_in_period(entry, options))
-  claim result.unclaimed
-    == state.entries.entries().count(((_, entry)) => is_unclaimed(state, entry, options))
+spec fn is_claimed_by(name: Campaign, state: State, entry: Entry, options: Options) -> Bool {
+  is_in_period(entry, options) and reach.can_claim(name, state, entry, options.window)
+}
 
-  spec saved = state.entries.entries()
+// Each entry of the period is counted once. It's unclaimed if no contact is behind it, and
+// otherwise it's claimed by just those contacts' campaigns.
+spec fn Totals.counts(self, rows: [(EntryId, Entry)], state: State, options: Options) -> Bool {
+  @entries == rows.count(((_, entry)) => is_in_period(entry, options))
+    and @unclaimed == rows.count(((_, entry)) => is_unclaimed(state, entry, options))
+    and every name: Campaign {
+      claims_of(@campaigns, name)
+        == rows.count(((_, entry)) => is_claimed_by(name, state, entry, options))
+    }
+}
+
+pub fn add_up(state: State, options: Options) -> Totals {
+  claim result.counts(state.entries.entries(), state, options)
+
+  spec rows = state.entries.entries()
+  spec var done = 0
   var totals = Totals {}
   for row in state.entries.all() {
-    invariant totals.entries
-      == saved.count(((id, each)) => is_in_period(each, options) and not _rest.rows_left().has(id))
-    invariant totals.unclaimed == saved.count(
-      ((id, each)) => is_unclaimed(state, each, options) and not _rest.rows_left().has(id)
-    )
+    invariant 0 <= done <= rows.size
+    invariant every i in 0..rows.size { _rest.rows_left().has(rows[i].0) == (i >= done) }
+    invariant totals.counts(rows[..done], state, options)
 
     entry = row.value()
+    prove any i in done..rows.size { rows[i].0 == row.key() }
+    prove row.key() <= rows[done].0
+    prove row.key() == rows[done].0
+    prove entry == rows[done].1
+    spec done += 1
     if options.covers(entry) {
-      totals.add(journeys.assemble(state, entry, options.window), options.half_life)
+      journey = journeys.assemble(state, entry, options.window)
+      prove every name: Campaign {
+        (journey.is_claimed() and is_in_journey(name, journey))
+          == reach.can_claim(name, state, entry, options.window)
+      }
+
+      totals.add(journey, options.half_life)
     }
   }
 
+  prove done == rows.size
   totals
+}
+
+spec fn is_in_journey(name: Campaign, journey: Journey) -> Bool {
+  any contact: Contact { contact.campaign == name and journey.has(contact) }
 }
 
 fn Totals.add(edit self, journey: Journey, half_life: HalfLife) {
   claim @entries == old @entries + 1
   claim @unclaimed == old @unclaimed + (if journey.is_claimed() { 0 } else { 1 })
+  claim every name: Campaign {
+    claims_of(@campaigns, name)
+      == claims_of(old @campaigns, name)
+        + Int(journey.is_claimed() and is_in_journey(name, journey))
+  }
 
   @entries += 1
   if not journey.is_claimed() {
@@ -77,22 +122,62 @@ fn Totals.add(edit self, journey: Journey, half_life: HalfLife) {
     return
   }
 
-  for campaign in Set.of(journey.contacts().map(contact => contact.campaign)) {
-    invariant every rule: Rule {
-      credit_in(@campaigns, rule) == credit_in(old @campaigns, rule)
-    }
-
-    @campaigns.get_or_insert(campaign, Earnings {}).claims += 1
-  }
-
+  claimants = Set.of(journey.contacts().map(contact => contact.campaign))
+  prove every name: Campaign { claimants.has(name) == is_in_journey(name, journey) }
+  add_claims(edit @campaigns, claimants)
   for done, rule in Rule.all {
     invariant every other: Rule {
       credit_in(@campaigns, other)
         == credit_in(old @campaigns, other) + (if Int(other) < done { entry_worth } else { 0 })
     }
 
-    pay(edit @campaigns, rule, credit.divide(journey, rule, half_life), journey.entry.token)
+    invariant every name: Campaign {
+      claims_of(@campaigns, name) == claims_of(old @campaigns, name) + Int(claimants.has(name))
+    }
+
+    invariant every name: Campaign {
+      every other: Rule {
+        0
+          <= credit_of(@campaigns, name, other) - credit_of(old @campaigns, name, other)
+          <= (if claimants.has(name) and Int(other) < done { entry_worth } else { 0 })
+      }
+    }
+
+    shares = credit.divide(journey, rule, half_life)
+    prove every name: Campaign {
+      0 <= owed_to(name, shares) <= (if claimants.has(name) { entry_worth } else { 0 })
+    }
+
+    pay(edit @campaigns, rule, shares, journey.entry.token)
   }
+}
+
+fn add_claims(edit campaigns: Map<Campaign, Earnings>, claimants: Set<Campaign>) {
+  claim every name: Campaign {
+    claims_of(campaigns, name) == claims_of(old campaigns, name) + Int(claimants.has(name))
+  }
+
+  claim every rule: Rule { credit_in(campaigns, rule) == credit_in(old campaigns, rule) }
+  claim every name: Campaign {
+    every rule: Rule {
+      credit_of(campaigns, name, rule) == credit_of(old campaigns, name, rule)
+    }
+  }
+
+  for campaign in claimants {
+    invariant every name: Campaign {
+      claims_of(campaigns, name)
+        == claims_of(old campaigns, name) + Int(claimants.has(name) and not _rest.has(name))
+    }
+
+    invariant every rule: Rule { credit_in(campaigns, rule) == credit_in(old campaigns, rule) }
+
+    campaigns.get_or_insert(campaign, Earnings {}).claims += 1
+  }
+}
+
+spec fn owed_to(name: Campaign, shares: [Share]) -> Int {
+  shares.sum(share => if share.contact.campaign == name { share.amount } else { 0 })
 }
 
 fn pay(edit campaigns: Map<Campaign, Earnings>, rule: Rule, shares: [Share], entrant: Token) {
@@ -101,11 +186,30 @@ fn pay(edit campaigns: Map<Campaign, Earnings>, rule: Rule, shares: [Share], ent
       == credit_in(old campaigns, other) + (if other == rule { credit.total(shares) } else { 0 })
   }
 
+  // Each share goes to its contact's campaign.
+  claim every name: Campaign {
+    every other: Rule {
+      credit_of(campaigns, name, other)
+        == credit_of(old campaigns, name, other)
+          + (if other == rule { owed_to(name, shares) } else { 0 })
+    }
+  }
+
+  claim every name: Campaign { claims_of(campaigns, name) == claims_of(old campaigns, name) }
+
   for done, share in shares {
     invariant every other: Rule {
       credit_in(campaigns, other)
         == credit_in(old campaigns, other)
           + (if other == rule { credit.total(shares[..done]) } else { 0 })
+    }
+
+    invariant every name: Campaign {
+      every other: Rule {
+        credit_of(campaigns, name, other)
+          == credit_of(old campaigns, name, other)
+            + (if other == rule { owed_to(name, shares[..done]) } else { 0 })
+      }
     }
 
     edit earnings = campaigns.get_or_insert(share.contact.campaign, Earnings {})
