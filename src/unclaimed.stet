@@ -1,7 +1,8 @@
 // Finds the entries that no campaign can claim, and says why.
 import ./events { Entry, EntryId, Period, Token }
 import ./journeys { Window }
-import ./queries { Options }
+import ./queries { is_in_period, Options }
+import ./reach
 import ./state { State }
 
 // An entry gets the first reason that applies.
@@ -17,13 +18,56 @@ pub data Unclaimed { id: EntryId, entry: Entry, reason: Reason }
 // If more entries follow, `next_after` is the id to go on from.
 pub data Page { entries: List<Unclaimed>, next_after: EntryId? }
 
-// The entries come in order of their ids.
+// Whether the entry belongs on this page or a later one.
+spec fn is_wanted(state: State, options: Options, id: EntryId) -> Bool {
+  state.entries.row(id) is some(entry)
+    and is_in_period(entry, options)
+    and not reach.can_be_claimed(state, entry, options.window)
+    and (if options.after is some(previous) { previous < id })
+}
+
 pub fn find(state: State, options: Options, page_size: Int) -> Page {
   require page_size > 0
+
+  // It lists only unclaimed entries, in order of their ids, so none twice.
+  claim every found in result.entries {
+    is_wanted(state, options, found.id) and state.entries.row(found.id) == found.entry
+  }
+
+  claim every i in 1..result.entries.size { result.entries[i - 1].id < result.entries[i].id }
+
+  // Any that it leaves out are for a later page, which only follows a full one.
+  claim every id: EntryId {
+    if is_wanted(state, options, id) {
+      (any found in result.entries { found.id == id })
+        or (result.next_after is some(last) and last < id)
+    }
+  }
+
+  claim if result.next_after is some(last) {
+    result.entries.size == page_size and last == result.entries[page_size - 1].id
+  }
 
   var entries = List<Unclaimed>()
   all = state.entries.all()
   for row in if options.after is some(id) { all.after(id) } else { all } {
+    invariant every found in entries {
+      is_wanted(state, options, found.id) and state.entries.row(found.id) == found.entry
+    }
+
+    invariant every i in 1..entries.size { entries[i - 1].id < entries[i].id }
+    invariant every found in entries {
+      every later: EntryId {
+        if _rest.rows_left().has(later) { found.id < later }
+      }
+    }
+
+    invariant every wanted: EntryId {
+      if is_wanted(state, options, wanted) {
+        _rest.rows_left().has(wanted) or any found in entries { found.id == wanted }
+      }
+    }
+
     entry = row.value()
     if not options.covers(entry) or journeys.assemble(state, entry, options.window).is_claimed() {
       continue
