@@ -1,23 +1,29 @@
 // Compares the rules with a slow, recursive model that's written from README.md's words, in small
 // worlds that are full of ties and circles.
 import random
-import ./credit { Rule }
-import ./events { Contact, Entry, Event, Token }
+import ./credit { Rule, Share }
+import ./events { Contact, Entry, Event, Invitation, Token }
 import ./journeys
-import ./samples { day, invite, random_history, state_of }
+import ./samples { day, invite, random_game, random_history, state_of }
 
 // Events fall on days 0 to 9, so some are too old for this entry and some too late.
 const entry = Entry { token: "ann", at: day(8) }
 const window = 24h * 7
 
-type Node = ad(Contact) | friend(inviter: Token, at: Moment, steps: List<Node>)
+pub type Node = ad(Contact) | friend(sent: Invitation, steps: List<Node>)
 
-fn order_of(event: Event) -> (Moment, Int, Text, Text) {
+pub fn order_of(event: Event) -> (Moment, Int, Text, Text) {
   match event {
-    :invitation(sent) => (sent.at, 0, "{sent.inviter}", "")
+    :invitation(sent) => (sent.at, 0, "{sent.inviter}", "{sent.guest}")
     :contact(ad) => (ad.at, if ad.kind is :view { 1 } else { 2 }, "{ad.campaign}", "{ad.token}")
-    :entry(_, _) => panic("a history has no entries")
+    :entry(_, _) => panic("an entry isn't a step")
   }
+}
+
+pub fn steps_of(history: [Event], entered: Entry, lookback: Duration) -> List<Node> {
+  var used = List<Event>()
+  events = history.filter(event => event is not :entry(_, _)).sorted_by(order_of).reversed()
+  steps_before(events, [entered.token], entered.at - lookback, entered.at, edit used)
 }
 
 // Returns the steps of the last person on a chain of invitations, latest first. Each event is used
@@ -25,13 +31,14 @@ fn order_of(event: Event) -> (Moment, Int, Text, Text) {
 fn steps_before(
   history: [Event],
   chain: [Token],
+  start: Moment,
   until: Moment,
   edit used: List<Event>,
 ) -> List<Node> {
   token = chain[chain.size - 1]
   var steps = List<Node>()
-  for event in history.sorted_by(order_of).reversed() {
-    if used.has(event) or not day(1) <= order_of(event).0 <= until { continue }
+  for event in history {
+    if used.has(event) or not start <= order_of(event).0 <= until { continue }
     match event {
       :contact(ad) if ad.token == token => {
         used.push(event)
@@ -39,8 +46,8 @@ fn steps_before(
       }
       :invitation(sent) if sent.guest == token and not chain.has(sent.inviter) => {
         used.push(event)
-        theirs = steps_before(history, chain + [sent.inviter], sent.at, edit used)
-        if not theirs.is_empty() { steps.push(:friend(sent.inviter, sent.at, theirs)) }
+        theirs = steps_before(history, chain + [sent.inviter], start, sent.at, edit used)
+        if not theirs.is_empty() { steps.push(:friend(sent, theirs)) }
       }
       else => {}
     }
@@ -49,25 +56,41 @@ fn steps_before(
   steps
 }
 
-// Returns each contact's exact part of `amount` with a half-life of a day, the last contact first.
-fn spread(steps: [Node], amount: F64) -> List<(Contact, F64)> {
-  whole = steps.sum(weight_of)
+// All of the steps' events, with each invitation followed by its inviter's.
+pub fn events_in(steps: [Node]) -> List<Event> {
+  steps.flat_map(step => match step {
+    :ad(ad) => List.filled(1, Event.contact(ad))
+    :friend(sent, theirs) => List.filled(1, Event.invitation(sent)) + events_in(theirs)
+  })
+}
+
+// The contact that the last rule pays comes first.
+pub fn ads_in(steps: [Node]) -> List<Contact> {
+  events_in(steps).filter_map(event => if event is :contact(ad) { ad } else { none })
+}
+
+// Returns each contact's exact part of `amount`, the last contact first.
+fn spread(steps: [Node], amount: F64, half_life: Duration) -> List<(Contact, F64)> {
   steps.flat_map(step => {
-    part = amount * weight_of(step) / whole
+    part = amount * fraction_for(step, steps, half_life)
     match step {
       :ad(ad) => List.filled(1, (ad, part))
-      :friend(_, _, theirs) => spread(theirs, part)
+      :friend(_, theirs) => spread(theirs, part, half_life)
     }
   })
 }
 
-fn weight_of(step: Node) -> F64 {
-  at = match step {
-    :ad(ad) => ad.at
-    :friend(_, invited_at, _) => invited_at
-  }
+fn fraction_for(step: Node, steps: [Node], half_life: Duration) -> F64 {
+  1.0 / steps.sum(other => {
+    F64(2.0).pow(F64((time_of(other) - time_of(step)).micros()) / F64(half_life.micros()))
+  })
+}
 
-  F64(1 << (at.seconds() / 86_400))
+fn time_of(step: Node) -> Moment {
+  match step {
+    :ad(ad) => ad.at
+    :friend(sent, _) => sent.at
+  }
 }
 
 fn real_shares(history: [Event], rule: Rule) -> List<(Contact, Int)> {
@@ -77,8 +100,7 @@ fn real_shares(history: [Event], rule: Rule) -> List<(Contact, Int)> {
 
 test "each rule agrees with the model" (seed: u64) {
   history = random_history(seed)
-  var used = List<Event>()
-  exact = spread(steps_before(history, [entry.token], entry.at, edit used), 1e6)
+  exact = spread(steps_of(history, entry, window), 1e6, 24h)
 
   ads = exact.map(((ad, _)) => ad)
   earliest = ads.sorted_by(ad => order_of(:contact(ad))).first_items(1).map(ad => (ad, 1_000_000))
@@ -90,6 +112,43 @@ test "each rule agrees with the model" (seed: u64) {
   for (ad, part) in exact {
     // Each of the five people on a chain can round by less than a unit.
     expect shares.any(((contact, amount)) => contact == ad and (F64(amount) - part).abs() < 5.0)
+  }
+}
+
+// Each step gets its exact part of the pot, rounded down, or up if its remainder is among the
+// largest.
+fn expect_fair_split(steps: [Node], pot: Int, half_life: Duration, shares: [Share]) {
+  var amounts = List<Int>(), gains = List<F64>()
+  for step in steps {
+    ads = ads_in([step])
+    amount = shares.filter(share => ads.has(share.contact)).sum(share => share.amount)
+    amounts.push(amount)
+    gains.push(F64(amount) - F64(pot) * fraction_for(step, steps, half_life))
+    if step is :friend(_, theirs) { expect_fair_split(theirs, amount, half_life, shares) }
+  }
+
+  expect amounts.sum() == pot
+
+  // Two gains are over a unit apart only if moving a unit would be fairer. The real weights have 40
+  // bits, which can cost a little more.
+  expect gains.all(a => gains.all(b => a - b < 1.001))
+}
+
+test "each rule agrees with the model for any entry, window and half-life" (seed: u64) {
+  game = random_game(seed)
+  saved = state_of(game.history)
+  half_life = game.options.half_life
+  for (_, entered) in game.entries() {
+    journey = journeys.assemble(saved, entered, game.options.window)
+    steps = steps_of(game.history, entered, game.options.window)
+    whole = ads_in(steps).map(contact => Share { contact, amount: 1_000_000 })
+    by_time = whole.sorted_by(share => order_of(:contact(share.contact)))
+    expect credit.divide(journey, :first, half_life) == by_time.first_items(1)
+    expect credit.divide(journey, :last, half_life) == whole.first_items(1)
+
+    shares = credit.divide(journey, :recency, half_life)
+    expect shares.size == whole.size
+    if not steps.is_empty() { expect_fair_split(steps, 1_000_000, half_life, shares) }
   }
 }
 

@@ -1,6 +1,7 @@
 // Short ways to write events in tests. Times are in days.
 import random
 import ./events { Campaign, Contact, Entry, EntryId, Event, Invitation, Token }
+import ./queries { Options }
 import ./state { State }
 
 pub fn day(number: Int) -> Moment { Moment.epoch() + 24h * number }
@@ -44,4 +45,60 @@ pub fn random_history(seed: u64) -> List<Event> {
   }
 
   history
+}
+
+// A history with entries, and what a planner asks of it.
+pub data Game { history: List<Event>, options: Options }
+
+pub fn Game.entries(self) -> List<(EntryId, Entry)> {
+  @history.filter_map(event => if event is :entry(id, entry) { (id, entry) } else { none })
+}
+
+// Times are on a grid of ten ticks, so that they tie with each other and with the ends of windows
+// and periods. Some miss a tick by a microsecond, and some fall anywhere.
+data Grid { start: Moment, tick: Duration }
+
+fn Grid.draw(self, edit rng: random.Rng) -> Moment {
+  offsets = [0us, 0us, 0us, 1us, -1us, 1us * rng.below(@tick.micros())]
+  @start + @tick * rng.below(10) + pick(offsets, edit rng)
+}
+
+fn pick<T: Copy + Owned>(choices: [T], edit rng: random.Rng) -> T {
+  choices[rng.below(choices.size)]
+}
+
+pub fn random_game(seed: u64) -> Game {
+  var rng = random.new(seed), history = List<Event>()
+  tick = pick([1s, 7m, 24h], edit rng)
+  starts = [day(20_820), day(0) - tick * 5, day(-719_000), day(2_932_000)]
+  grid = Grid { start: pick(starts, edit rng), tick }
+
+  // A quiet game leaves entries unclaimed, and a busy one has long chains.
+  max_events = pick([6, 20, 60], edit rng)
+  for _ in 0..rng.below(max_events + 1) {
+    token = pick(people, edit rng)
+    at = grid.draw(edit rng)
+    campaign = pick(campaigns + [Campaign("Poster"), "tv"], edit rng)
+    history.push(match rng.below(4) {
+      0 => :contact(Contact { token, kind: :view, campaign, at })
+      1 => :contact(Contact { token, kind: :click, campaign, at })
+      else => :invitation(Invitation { inviter: pick(people, edit rng), guest: token, at })
+    })
+  }
+
+  for number in 0..rng.below(13) {
+    entry = Entry { token: pick(people, edit rng), at: grid.draw(edit rng) }
+    history.push(:entry(EntryId("e{number}"), entry))
+  }
+
+  rng.shuffle(edit history)
+  (a, b) = (grid.draw(edit rng), grid.draw(edit rng))
+  options = Options {
+    window: tick * rng.below(11),
+    half_life: pick([1s, tick, tick * 3, tick * 1_000], edit rng),
+    from: if rng.below(3) == 0 { min(a, b) } else { none },
+    before: if rng.below(3) == 0 { max(a, b) } else { none },
+  }
+
+  Game { history, options }
 }
