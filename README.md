@@ -67,6 +67,10 @@ An invitation is passed over if it leads to no contact, or back to someone who's
 chain. A step that several chains lead to counts once, with the chain that reached the entrant last.
 An entry with no steps is *unclaimed*.
 
+So a circle of invitations never makes an entry worth more, but it can change who's paid. If two of
+the entrant's friends invite each other, either invitation may open a new chain from an ad to the
+entrant, and then it counts like any other.
+
 ## The protocol
 A request is a line of words. The first is `AUTH sender KEY` or `AUTH planner KEY`. A client may send
 many lines without waiting, as long as it also reads the replies, which come in order.
@@ -122,8 +126,8 @@ send one again.
 change alters or removes a saved event.
 
 **Only tested:** that all of the right steps are found and each rule favors the right ones (against a
-slow model); that circles, repeats and the order of arrival move no credit between campaigns; which
-entries a report counts; parsing, places, reasons and the text of replies; and that confirmed events
+slow model); that repeats, the order of arrival and invitations that only close a circle move no
+credit between campaigns; which entries a report counts; parsing, places, reasons and the text of replies; and that confirmed events
 survive crashes and disk faults.
 
 ## Limits

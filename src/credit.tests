@@ -44,6 +44,22 @@ test "inviting each other doesn't make an old ad count again" {
   expect shares_of(ads[..] + circle, rule) == shares_of(ads, rule)
 }
 
+test "a circle between two friends can move credit, by opening a new chain" {
+  history = [
+    view("bob", "poster", 11),
+    view("cy", "banner", 11),
+    invite("cy", "ann", 14),
+    invite("bob", "ann", 15),
+  ]
+  circle = [invite("bob", "cy", 12), invite("cy", "bob", 13)]
+  expect shares_of(history, :last) == ["poster 1000000"]
+  expect shares_of(history[..] + circle, :last) == ["banner 1000000"]
+
+  // It's Cy's invitation that moves it. Bob's only closes the circle.
+  rule = each(Rule.all)
+  expect shares_of(history[..] + circle, rule) == shares_of(history[..] + circle[1..], rule)
+}
+
 test "at one moment, a view comes before a click, and one's own contact after an invitation" {
   history = [
     click("ann", "a", 20),

@@ -173,3 +173,24 @@ test "no share changes when people invite themselves, or the entrant invites the
 
   expect real_shares(history + circles, rule) == real_shares(history, rule)
 }
+
+// The invitations from which a chain reaches the entrant without passing anyone twice.
+fn on_open_chains(history: [Event], chain: [Token], until: Moment) -> List<Event> {
+  var found = List<Event>()
+  for event in history {
+    :invitation(sent) = event else continue
+    if sent.guest == chain.last() and sent.at <= until and not chain.has(sent.inviter) {
+      found.push(event)
+      found.append(on_open_chains(history, chain + [sent.inviter], sent.at))
+    }
+  }
+
+  found
+}
+
+test "an invitation that only closes a circle changes no share" (seed: u64, rule: Rule) {
+  history = random_history(seed)
+  useful = on_open_chains(history, [entry.token], entry.at)
+  trimmed = history.filter(event => event is :contact(_) or useful.has(event))
+  expect real_shares(history, rule) == real_shares(trimmed, rule)
+}
