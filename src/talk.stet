@@ -129,10 +129,16 @@ fn serve_planner(edit connection: listener.Connection) {
 // A report reads one snapshot, so it adds up even though senders are served while it runs.
 fn report(line: [u8]) -> Text {
   query = protocol.parse_query(line)
-  slots.run_when_free("reports", () => max_running_reports, report_time_limit, () => {
+  run_in_turn(() => {
     snapshot = database.state()
-    tasks.limit_waits(report_time_limit, () => cores.compute(() => replies.answer(snapshot, query)))
-      else fail Rejection.timed_out
+    cores.compute(() => replies.answer(snapshot, query))
+  })
+}
+
+// `work` has to give up and return none at its deadline.
+fn run_in_turn(work: fn() -> Text? fails Rejection) -> Text {
+  slots.run_when_free("reports", () => max_running_reports, report_time_limit, () => {
+    tasks.limit_waits(report_time_limit, work) else fail Rejection.timed_out
   }) else fail Rejection.busy
 }
 
