@@ -19,8 +19,13 @@ pub fn AccessKeys.from_env() -> AccessKeys {
   AccessKeys { senders, planners }
 }
 
-// Fails unless the key is one of the role's.
 pub fn AccessKeys.verify(self, socket: net.Conn, role: Role, key: Str) {
+  // It fails unless the library finds this key among the role's own.
+  claim if succeeds { auth_throttle.verify_token_text returned :valid(_) }
+  claim before auth_throttle.verify_token_text(_, given, known) {
+    given == key and identical(known, if role is :sender { @senders } else { @planners })
+  }
+
   keys = match role {
     :sender => @senders
     :planner => @planners

@@ -9,8 +9,21 @@ import tasks
 import server/listener
 import server/saved_state
 import ./access { AccessKeys }
+import ./replies
 import ./state { database }
 import ./talk
+
+// No code saves or reads events except for a connection that has passed that role's key check.
+claim before saved_state.Database.change(_, _, _) inside talk.handle_connection {
+  AccessKeys.verify(role: :sender) returned _
+}
+
+claim before saved_state.Database.state(_) inside talk.handle_connection {
+  AccessKeys.verify(role: :planner) returned _
+}
+
+// No report skips the queue and its time limit.
+claim before replies.answer(_, _) inside talk.run_in_turn { true }
 
 data Options is cli.Cli {
   listen: net.Address,  // where senders and planners connect

@@ -8,6 +8,7 @@ import server/slots
 import ./access { AccessKeys, Role }
 import ./events { Event }
 import ./protocol
+import ./queries { Query }
 import ./rejection { Rejection }
 import ./replies
 import ./state { database, State }
@@ -126,13 +127,15 @@ fn serve_planner(edit connection: listener.Connection) {
   }
 }
 
-// A report reads one snapshot, so it adds up even though senders are served while it runs.
 fn report(line: [u8]) -> Text {
   query = protocol.parse_query(line)
-  run_in_turn(() => {
-    snapshot = database.state()
-    cores.compute(() => replies.answer(snapshot, query))
-  })
+  run_in_turn(() => compute_answer(query))
+}
+
+// A report reads one snapshot, so it adds up even though senders are served while it runs.
+fn compute_answer(query: Query) -> Text? {
+  snapshot = database.state()
+  cores.compute(() => replies.answer(snapshot, query))
 }
 
 // `work` has to give up and return none at its deadline.

@@ -57,3 +57,11 @@ test "a report that's refused gives up its turn" {
   refused = List.filled(5, (0, Work.query("EXPLAIN e1")))
   expect replies_to(refused).all(answer => answer == (0, "ERR no-such-entry"))
 }
+
+test "a real report gives up at its deadline" {
+  with saved_state.Store = database.open_in("data") {
+    query = protocol.parse_query("UNCLAIMED")
+    expect tasks.limit_waits(1s, () => compute_answer(query)) == "OK 0\n"
+    expect tasks.limit_waits(0s, () => compute_answer(query)) is none
+  }
+}
