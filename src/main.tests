@@ -1,7 +1,8 @@
 // These tests run the real main on a simulated network, disk and clock.
 import tasks
 import server/scenarios {
-  checkpoint, close, power_loss, send_sigterm, set_disk_fault, start, wait, write_bytes,
+  checkpoint, close, count_writes_containing, power_loss, send_sigterm, set_disk_fault, start, wait,
+  write_bytes,
 }
 
 with scenarios
@@ -239,5 +240,70 @@ test "a shutdown waits for a save that has begun" {
       },
     )
     expect reply.bytes() == "OK\nOK\n"
+  })
+}
+
+test "a silent connection is closed after 30 seconds, or five minutes once it has signed in" {
+  (greeting, limit) = each((Text(""), 30s), ("AUTH planner {planner_key}\n", 5m))
+  with_server(() => {
+    _ = write_bytes("idle", greeting, 100ms)
+    expect not write_bytes("idle", "", limit - 2s).is_closed()
+    expect write_bytes("idle", "", 4s).is_closed()
+  })
+}
+
+test "the longest line and the longest names are accepted, and survive a restart" {
+  (ann, bob, name) = ("a".repeat(128), "b".repeat(128), "-_.:+/=Z".repeat(16))
+  at = "2027-01-05T12:00:00Z"
+  longest_line = "VIEW {ann} {name} {at}".pad_end(1_024)
+  with_server(() => {
+    expect send("{longest_line}\nINVITE {ann} {bob} {at}\nENTER {bob} {name} {at}") == "OK\nOK\nOK"
+    power_loss()
+    start([])
+    expect ask("RANK last").ends_with("1 {name} credit=1000000 percent=100.0 invited=1000000")
+  })
+}
+
+// All that a sender and a stranger are told when they try to find out about Ann.
+fn snoop() -> List<Text> {
+  lines = """
+    EXPLAIN e1
+    COMPARE
+    RANK last
+    UNCLAIMED
+    VIEW ann poster 2027-01-04T12:00:00Z
+    INVITE ann bob 2027-01-04T12:00:00Z
+    ENTER ann e2 2027-01-05T12:00:00Z
+    ENTER cy e1 2027-01-05T12:00:00Z
+    """
+  [send(lines), exchange("stranger", "planner a-wrong-key-0123456789", lines)]
+}
+
+test "only a planner can tell what's saved, beyond that an entry id is taken" {
+  secret = each(
+    "ENTER bob e1 2027-01-09T12:00:00Z",
+    """
+      VIEW ann poster 2027-01-04T12:00:00Z
+      INVITE ann bob 2027-01-04T12:00:00Z
+      ENTER ann e1 2027-01-05T12:00:00Z
+      ENTER ann e2 2027-01-05T12:00:00Z
+      """,
+  )
+  with_server(() => {
+    expect send(secret).lines() == secret.lines().map(_ => "OK")
+    expect snoop() == ["ERR forbidden\n".repeat(4) + "OK\nOK\nOK\nERR conflict", "ERR bad-key"]
+  })
+}
+
+test "no key reaches the log or the disk, even when it's tried for the wrong role" {
+  with_server(() => {
+    since = checkpoint()
+    expect send(visit("ann")) == "OK\nOK"
+    expect ask("UNCLAIMED") == "OK 0"
+    expect exchange("stranger", "planner {sender_key}", "") == "ERR bad-key"
+    expect exchange("stranger", "sender {planner_key}", "") == "ERR bad-key"
+    for key in [sender_key, planner_key] {
+      expect not since.was_logged(key) and count_writes_containing(key) == 0
+    }
   })
 }
