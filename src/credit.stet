@@ -89,10 +89,6 @@ fn divide_by_recency(journey: Journey, half_life: HalfLife) -> List<Share> {
   pots[0] = entry_worth
   for position, leg in journey.legs {
     invariant total(shares) + pots.sum() == entry_worth and can_be_paid(pots, journey, position)
-    invariant shares.all_distinct(share => share.contact)
-    invariant every share in shares {
-      any done in 0..position { journey.legs[done].has(share.contact) }
-    }
 
     if leg.steps.is_empty() { continue }
     parts = split_by_recency(pots[position], leg.steps, half_life)

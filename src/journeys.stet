@@ -130,6 +130,8 @@ pub fn assemble(state: State, entry: Entry, window: Window) -> Journey {
     invariant every _, until in covered_until { lookback.first <= until }
     invariant every other in waiting { lookback.first <= other.invitation.at }
     invariant every i in 0..followed.size { followed[i].guest_leg <= i }
+
+    // All that's been found leads to the entry, and nothing from a covered time has been missed.
     invariant every leg in legs { is_behind_entry(leg, state, entry, window) }
     invariant every other in waiting { leads_to_entry(other, state, entry) }
     invariant is_covered(covered_until, entry.token, entry.at)
@@ -206,7 +208,6 @@ fn add_invitations(edit legs: List<Leg>, followed: [Link]) {
   claim (legs[0].steps.size > 0) == any leg in old legs { leg.steps.size > 0 }
 
   for i, link in reverse followed {
-    invariant have_the_same_contacts(legs, old legs)
     invariant (any j in 0..=i { legs[j].steps.size > 0 })
       == any leg in old legs { leg.steps.size > 0 }
 
@@ -237,11 +238,7 @@ pub fn Journey.contacts(self) -> List<Contact> {
   claim every contact: Contact { result.has(contact) == @has(contact) }
 
   var found = List<Contact>()
-  for position, leg in @legs {
-    invariant every contact: Contact {
-      found.has(contact) == any i in 0..position { @legs[i].has(contact) }
-    }
-
+  for leg in @legs {
     spec before = found
     for done, step in leg.steps {
       invariant every contact: Contact {

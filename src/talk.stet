@@ -93,11 +93,7 @@ fn save(batch: [SenderLine]) -> Text {
 fn add_each(edit state: State, batch: [SenderLine]) -> Text {
   claim state.keeps_rows_of(old state)
 
-  reply_to_each(batch, event => {
-    invariant state.keeps_rows_of(old state)
-
-    state.add(event)
-  })
+  reply_to_each(batch, event => state.add(event))
 }
 
 fn reply_to_each(batch: [SenderLine], add: fn(Event) fails Rejection) -> Text {

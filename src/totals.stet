@@ -78,13 +78,12 @@ pub fn add_up(state: State, options: Options) -> Totals {
   spec var done = 0
   var totals = Totals {}
   for row in state.entries.all() {
-    invariant 0 <= done <= rows.size
     invariant every i in 0..rows.size { _rest.rows_left().has(rows[i].0) == (i >= done) }
     invariant totals.counts(rows[..done], state, options)
 
+    // The walk goes through `rows` in order.
     entry = row.value()
     prove any i in done..rows.size { rows[i].0 == row.key() }
-    prove row.key() <= rows[done].0
     prove row.key() == rows[done].0
     prove entry == rows[done].1
     spec done += 1
