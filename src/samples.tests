@@ -95,7 +95,7 @@ pub fn random_game(seed: u64) -> Game {
   (a, b) = (grid.draw(edit rng), grid.draw(edit rng))
   options = Options {
     window: tick * rng.below(11),
-    half_life: pick([1s, tick, tick * 3, tick * 1_000], edit rng),
+    half_life: pick([1s, tick / 3, tick, tick * 3, tick * 1_000], edit rng),
     from: if rng.below(3) == 0 { min(a, b) } else { none },
     before: if rng.below(3) == 0 { max(a, b) } else { none },
   }
