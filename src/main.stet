@@ -22,6 +22,8 @@ claim before saved_state.Database.state(_) inside talk.handle_connection {
   AccessKeys.verify(role: :planner) returned _
 }
 
+claim never uses saved_state.Database.watch
+
 // No report skips the queue and its time limit.
 claim before replies.answer(_, _) inside talk.run_in_turn { true }
 
