@@ -87,6 +87,8 @@ pub fn State.add(edit self, event: Event) {
 
 // ## Lookups
 
+// The prover can't tell that a range has only one person's keys, so both lookups test that.
+// Narrowing the walks by `under` would prove it, but makes reports about 8% slower.
 pub fn State.contacts_of(self, token: Token, period: Period) -> List<Contact> {
   // It finds each of that person's saved contacts in the period, once, and nothing else.
   claim every contact in result {
@@ -105,8 +107,8 @@ pub fn State.contacts_of(self, token: Token, period: Period) -> List<Contact> {
 
   proof contacts_go_by_time(token, period.first)
   proof contacts_go_by_time(token, period.last)
-  theirs = @contacts.all().under(token)
-  keys = theirs.from((token, period.first)).through((token, period.last)).keys()
+  keys = @contacts.all().from((token, period.first)).through((token, period.last)).keys()
+  if keys.any(key => key.0 != token) { panic("a walk left its range") }
   keys.map(((_, at, campaign, kind)) => Contact { token, kind: kind_named(kind), campaign, at })
 }
 
@@ -130,7 +132,7 @@ pub fn State.invitations_to(self, guest: Token, period: Period) -> List<Invitati
 
   proof invitations_go_by_time(guest, period.first)
   proof invitations_go_by_time(guest, period.last)
-  theirs = @invitations.all().under(guest)
-  keys = theirs.from((guest, period.first)).through((guest, period.last)).keys()
+  keys = @invitations.all().from((guest, period.first)).through((guest, period.last)).keys()
+  if keys.any(key => key.0 != guest) { panic("a walk left its range") }
   keys.map(((_, at, inviter)) => Invitation { inviter, guest, at })
 }

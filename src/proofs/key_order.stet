@@ -1,5 +1,4 @@
-// One person's keys are in order of time. The prover can't compare a bound with another person's
-// keys, which is why each lookup starts with `under`.
+// One person's keys are in order of time.
 part of state
 
 type ContactKey = (Token, Moment, Campaign, Text)
