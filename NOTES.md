@@ -31,6 +31,8 @@ SPEC.md is silent on these. Each says what the program does today.
 - Two events with the same words and time are one event, even from different senders.
 - Names are case-sensitive, and a campaign exists as soon as an event names it.
 - At one moment, invitations come before views, and views before clicks. Then steps go by name.
+- If remainders tie under `recency`, a leftover unit goes to a contact before an invitation, then to
+  the earlier step, and then by name.
 - Inviting oneself is accepted, and has no effect.
 - A report lists each campaign that's a step of one of its entries, even if it earns nothing.
 - Campaigns that tie share a place, are listed by name, and the next place is skipped.

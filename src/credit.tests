@@ -72,6 +72,19 @@ test "at one moment, a view comes before a click, and one's own contact after an
   expect shares_of(history, :recency) == ["a 333334", "b 333333", "c 333333"]
 }
 
+test "if remainders tie, the leftover unit goes to a contact before an invitation, then by name" {
+  history = [
+    view("bob", "b", 20),
+    invite("bob", "ann", 20),
+    view("cy", "a", 20),
+    invite("cy", "ann", 20),
+  ]
+  expect shares_of(history[..] + [view("ann", "z", 20)], :recency)
+    == ["a 333333", "b 333333", "z 333334"]
+  expect shares_of(history[..] + [view("di", "z", 20), invite("di", "ann", 20)], :recency)
+    == ["a 333333", "b 333334", "z 333333"]
+}
+
 test "a tiny half-life still gives out a whole entry" {
   history = [view("ann", "poster", 10), view("ann", "banner", 11)]
   expect shares_of(history, :recency, 1s) == ["banner 1000000", "poster 0"]
