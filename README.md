@@ -110,25 +110,47 @@ send one again.
 | `timed-out` | The report ran for two minutes. Ask for a shorter period or window. |
 
 ## What's proved, and what isn't
-**Proved:**
+**Proved,** for any saved events and any options:
 - Under every rule, a claimed entry's shares add up to exactly 1,000,000, and none is negative. An
   unclaimed entry has no shares.
 - No share goes to a contact that's after the entry or before its window, however many invitations
-  away it is. This rests on the first run-time check below.
-- However people invite each other, nobody's contacts from one stretch of time are brought into an
-  entry's steps twice.
-- In the totals behind `RANK` and `COMPARE`, the campaigns' credit under each rule is exactly one
-  entry's worth for each entry that's counted and isn't unclaimed.
-- A connection saves nothing until it has passed the key check as a sender, and gets no report until
-  it has passed it as a planner. The key check itself is only tested.
+  away it is.
+- An entry's steps have every contact that's *behind* it, and no other. That's a saved contact in its
+  window, made by the entrant or by someone from whom a chain of invitations then reached the entrant
+  in time. An entry is claimed exactly when a contact is behind it.
+- However people invite each other, no contact is in an entry's steps twice. Each share goes to one of
+  those contacts, and none gets two. `first` pays one that no other is earlier than.
+- The totals behind `RANK` and `COMPARE` count each entry of the period once, and count as unclaimed
+  just those with no contact behind them. Under each rule, the campaigns' credit is exactly one entry's
+  worth for each of the rest.
+- A campaign `claims` just the entries that one of its contacts is behind, and its credit is never more
+  than they're worth.
+- A page of `UNCLAIMED` holds the period's next unclaimed entries in order, with none skipped or
+  repeated. If it leaves any out, it's full and gives the id to go on from.
+- Adding an event adds that event and no other, and is refused only if its entry id belongs to another
+  entry. No change alters or removes a saved event.
+- No code saves events except for a connection that has passed the key check as a sender, or reads them
+  outside a save except for one that has passed it as a planner. Each check is against that role's keys.
 
-**Checked at run time:** a lookup returns only events from the period that was asked for, and no
-change alters or removes a saved event.
+The proofs stop at the parsed request on one side, and at the numbers behind a reply on the other. They
+assume that Stet's store and its comparison of keys work as documented. They cover the reports that
+finish, and don't rule out one that panics or times out.
 
-**Only tested:** that all of the right steps are found and each rule favors the right ones (against a
-slow model); that repeats, the order of arrival and invitations that only close a circle move no
-credit between campaigns; which entries a report counts; parsing, places, reasons and the text of replies; and that confirmed events
-survive crashes and disk faults.
+**Checked at run time:** that a lookup finds no other person's events. The proofs about steps, shares
+and reports rest on that. Each write is also checked for altering or removing an event.
+
+**Only tested:**
+- Against a slow model, with varied entries, windows, half-lives and periods: which invitations are
+  steps, which contact `last` pays, how `recency` splits, and how ties are settled. Also every line of
+  the four reports, with each campaign's exact credit, `invited`, `moved`, `swing`, places, percentages
+  and reasons.
+- That repeats and the order of arrival change no report, and that an invitation which only closes a
+  circle changes no share.
+- Parsing, and that an event which got `OK` is saved, and survives crashes and disk faults.
+- That the replies to a sender or a stranger don't depend on what's saved, apart from `conflict`, and
+  that no key is logged or saved.
+- `busy`, `timed-out`, and that reports run again afterward. slow/overload.sh tries the real two-minute
+  limit on the built server. It takes four minutes, so `stet test` doesn't run it.
 
 ## Limits
 - On one core, two million events took 11 s to collect and 85 MB to hold, and `COMPARE` took 1.6 s.
@@ -136,4 +158,5 @@ survive crashes and disk faults.
 - A report traces each entry afresh. So if tens of thousands of entries each have tens of thousands
   of steps, as in a long chain of bots, it times out. Senders are still served meanwhile.
 - Connections aren't encrypted, so use a private network or a tunnel. Senders are trusted to tell
-  the truth, and have no quotas.
+  the truth, and have no quotas. From `conflict`, one can learn that an entry id is taken, and test a
+  guess at its token and time.
