@@ -2,7 +2,7 @@
 import tasks
 import server/scenarios {
   checkpoint, close, count_writes_containing, power_loss, send_sigterm, set_disk_fault, start, wait,
-  write_bytes,
+  write_bytes, write_bytes_until,
 }
 
 with scenarios
@@ -26,9 +26,18 @@ fn with_server(scenario: fn()) {
 // Signs in on a new connection, sends the lines, and returns the replies to them. Clients that act
 // at the same time need different connection names.
 fn exchange(connection: Str, credentials: Str, lines: Str) -> Text {
-  reply = write_bytes(connection, "AUTH {credentials}\n{lines}\n", 10s)
+  request = "AUTH {credentials}\n{lines}\n"
+  count = request.count("\n")
+  reply = write_bytes_until(connection, request, 10s, so_far => has_replies(so_far.bytes(), count))
   close(connection)
   reply.bytes().utf8_lossy().trim_prefix("OK\n").trim_end()
+}
+
+// A slow disk can pause the replies, so a client has to count them to know that it has them all.
+fn has_replies(received: [u8], count: Int) -> Bool {
+  text = received.utf8_lossy()
+  report_lines = text.lines().filter_map(line => line.strip_prefix("OK ")?.to_int()).sum()
+  text.count("\n") >= count + report_lines
 }
 
 fn send(lines: Str, connection: Str = "sender") -> Text {
@@ -194,21 +203,36 @@ fn visit(name: Str) -> Text {
   "VIEW {name} poster 2027-01-04T12:00:00Z\nENTER {name} e-{name} 2027-01-05T12:00:00Z"
 }
 
-test "whatever fails, confirmed events are kept, and resent ones count once" {
-  with_server(() => {
-    // Two senders report the same visit, so one may be told OK for what the other is saving.
-    answers = simulate(() => tasks.map(["site", "mirror"], sender => send(visit("ann"), sender)))
-    expected = """
-      OK 2
-      total entries=1 unclaimed=0 credit=1000000
-      1 poster credit=1000000 percent=100.0 invited=0
-      """
-    if answers.has("OK\nOK") { expect ask("RANK recency") == expected }
+// Two senders report the same visit, so one may be told OK for what the other is saving.
+fn send_visit_twice() -> List<Text> {
+  tasks.map(["site", "mirror"], sender => send(visit("ann"), sender))
+}
 
-    expect send(visit("ann")) == "OK\nOK"
-    power_loss()
-    start([])
-    expect ask("RANK recency") == expected
+fn expect_one_visit(answers: [Text]) {
+  expected = """
+    OK 2
+    total entries=1 unclaimed=0 credit=1000000
+    1 poster credit=1000000 percent=100.0 invited=0
+    """
+  if answers.has("OK\nOK") { expect ask("RANK recency") == expected }
+
+  expect send(visit("ann")) == "OK\nOK"
+  power_loss()
+  start([])
+  expect ask("RANK recency") == expected
+}
+
+test "whatever fails, confirmed events are kept, and resent ones count once" {
+  with_server(() => expect_one_visit(simulate(() => send_visit_twice())))
+}
+
+test "events are confirmed and kept when each flush is slow" {
+  with_server(() => {
+    answers = simulate(
+      replay: "random_fault(step, 1), random_fault(step, 2), order(3344764000), dice(836191)",
+      () => send_visit_twice(),
+    )
+    expect_one_visit(answers)
   })
 }
 
