@@ -137,6 +137,21 @@ test "each unclaimed entry is listed with its reason" {
   expect ask(entries + history, "UNCLAIMED before=1970-02-10T00:00:00Z") == "OK 0"
 }
 
+// Day 0 is the first of 1970, which a sender reports if its clock was never set.
+test "a contact is too old or too late even if it's decades from the entry" {
+  history = [
+    view("ann", "poster", 0),
+    enter("ann", "e1", 20_826),
+    view("bob", "poster", 20_826),
+    enter("bob", "e2", 0),
+  ]
+  expect ask(history, "UNCLAIMED") == """
+    OK 2
+    enter ann e1 2027-01-08T00:00:00Z reason=too-old
+    enter bob e2 1970-01-01T00:00:00Z reason=too-late
+    """
+}
+
 test "a long list of unclaimed entries comes in pages" {
   history = List.filled_by(1_001, i => enter("ann", EntryId(i.zero_pad(4)), 0))
   first_page = ask(history, "UNCLAIMED")
