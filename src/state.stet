@@ -47,6 +47,14 @@ pub spec fn State.has(self, event: Event) -> Bool {
   }
 }
 
+// Whether this person had a contact at that moment, or an invitation from someone else.
+pub spec fn State.reached_at(self, token: Token, at: Moment) -> Bool {
+  (any ad: Contact { @has_contact(ad) and ad.token == token and ad.at == at })
+    or any sent: Invitation {
+      @has_invitation(sent) and sent.guest == token and sent.inviter != token and sent.at == at
+    }
+}
+
 pub spec fn State.keeps_rows_of(self, before: State) -> Bool {
   (every key: ContactKey {
     if before.contacts.row(key) is some(row) { @contacts.row(key) == row }

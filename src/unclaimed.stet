@@ -36,6 +36,11 @@ pub fn find(state: State, options: Options, page_size: Int) -> Page {
 
   claim every i in 1..result.entries.size { result.entries[i - 1].id < result.entries[i].id }
 
+  // Each has the first reason that fits.
+  claim every found in result.entries {
+    is_first_to_fit(found.reason, state, found.entry, options.window)
+  }
+
   // Any that it leaves out are for a later page, which only follows a full one.
   claim every id: EntryId {
     if is_wanted(state, options, id) {
@@ -87,7 +92,25 @@ pub fn find(state: State, options: Options, page_size: Int) -> Page {
   Page { entries, next_after: none }
 }
 
+spec fn fits(reason: Reason, state: State, entry: Entry, window: Duration) -> Bool {
+  reason is :no_contact or any at: Moment {
+    state.reached_at(entry.token, at) and reason == reason_by_age(entry.at - at, window)
+  }
+}
+
+spec fn reason_by_age(age: Duration, window: Duration) -> Reason {
+  if age < 0s { :too_late } else if age > window { :too_old } else { :word_of_mouth }
+}
+
+spec fn is_first_to_fit(reason: Reason, state: State, entry: Entry, window: Duration) -> Bool {
+  fits(reason, state, entry, window) and every other: Reason {
+    if fits(other, state, entry, window) { Int(reason) <= Int(other) }
+  }
+}
+
 fn reason_for(state: State, entry: Entry, window: Window) -> Reason {
+  claim is_first_to_fit(result, state, entry, window)
+
   Entry { token, at } = entry
   if was_reached(state, token, Period { first: at - window, last: at }) { return :word_of_mouth }
   if was_reached(state, token, Period { first: at - forever, last: at }) { return :too_old }
@@ -96,6 +119,10 @@ fn reason_for(state: State, entry: Entry, window: Window) -> Reason {
 }
 
 fn was_reached(state: State, token: Token, period: Period) -> Bool {
+  claim result == any at: Moment {
+    state.reached_at(token, at) and period.first <= at <= period.last
+  }
+
   not state.contacts_of(token, period).is_empty()
     or state.invitations_to(token, period).any(invitation => invitation.inviter != token)
 }
