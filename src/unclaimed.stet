@@ -1,5 +1,5 @@
 // Finds the entries that no campaign can claim, and says why.
-import ./events { Entry, EntryId, Period, Token }
+import ./events { all_time, Entry, EntryId, Period, Token }
 import ./journeys { Window }
 import ./queries { is_in_period, Options }
 import ./reach
@@ -113,8 +113,8 @@ fn reason_for(state: State, entry: Entry, window: Window) -> Reason {
 
   Entry { token, at } = entry
   if was_reached(state, token, Period { first: at - window, last: at }) { return :word_of_mouth }
-  if was_reached(state, token, Period { first: at - forever, last: at }) { return :too_old }
-  if was_reached(state, token, Period { first: at, last: at + forever }) { return :too_late }
+  if was_reached(state, token, Period { ..all_time, last: at }) { return :too_old }
+  if was_reached(state, token, Period { ..all_time, first: at }) { return :too_late }
   :no_contact
 }
 
