@@ -31,10 +31,4 @@ pub type Event = contact(Contact) | invitation(Invitation) | entry(EntryId, Entr
 // A stretch of time, with both of its ends.
 pub data Period { first: Moment, last: Moment }
 
-// These are the ends of Moment's range. `forever` is only 31 years.
-pub const all_time = Period {
-  first: Moment.epoch() - 1us * (1 << 59),
-  last: Moment.epoch() + 1us * (1 << 59),
-}
-
 pub fn Period.has(self, moment: Moment) -> Bool { @first <= moment <= @last }

@@ -51,8 +51,12 @@ pub spec fn State.has(self, event: Event) -> Bool {
 pub spec fn State.reached_at(self, token: Token, at: Moment) -> Bool {
   (any ad: Contact { @has_contact(ad) and ad.token == token and ad.at == at })
     or any sent: Invitation {
-      @has_invitation(sent) and sent.guest == token and sent.inviter != token and sent.at == at
+      @has_invitation(sent) and is_from_friend(sent, token) and sent.at == at
     }
+}
+
+spec fn is_from_friend(sent: Invitation, guest: Token) -> Bool {
+  sent.guest == guest and sent.inviter != guest
 }
 
 pub spec fn State.keeps_rows_of(self, before: State) -> Bool {
@@ -95,7 +99,7 @@ pub fn State.add(edit self, event: Event) {
 
 // ## Lookups
 
-// The prover can't tell that a range has only one person's keys, so both lookups test that.
+// The prover can't tell that a range has only one person's keys, so the next two test that.
 // Narrowing the walks by `under` would prove it, but makes reports about 8% slower.
 pub fn State.contacts_of(self, token: Token, period: Period) -> List<Contact> {
   // It finds each of that person's saved contacts in the period, once, and nothing else.
@@ -143,4 +147,56 @@ pub fn State.invitations_to(self, guest: Token, period: Period) -> List<Invitati
   keys = @invitations.all().from((guest, period.first)).through((guest, period.last)).keys()
   if keys.any(key => key.0 != guest) { panic("a walk left its range") }
   keys.map(((_, at, inviter)) => Invitation { inviter, guest, at })
+}
+
+// When a contact, or someone else's invitation, first reached this person.
+pub fn State.first_reached(self, token: Token) -> Moment? {
+  claim @is_first_reached(token, result)
+
+  match (@first_contact_of(token)?.at, @first_invitation_to(token)?.at) {
+    (some(seen), some(invited)) => min(seen, invited)
+    (seen, invited) => seen else invited
+  }
+}
+
+pub spec fn State.is_first_reached(self, token: Token, first: Moment?) -> Bool {
+  (if first is some(moment) { @reached_at(token, moment) }) and every at: Moment {
+    if @reached_at(token, at) { first is some(moment) and moment <= at }
+  }
+}
+
+fn State.first_contact_of(self, token: Token) -> Contact? {
+  claim if result is some(first) { @has_contact(first) and first.token == token }
+  claim every ad: Contact {
+    if @has_contact(ad) and ad.token == token { result is some(first) and first.at <= ad.at }
+  }
+
+  for row in @contacts.all().under(token) {
+    (_, at, campaign, kind) = row.key()
+    return Contact { token, kind: kind_named(kind), campaign, at }
+  }
+
+  none
+}
+
+fn State.first_invitation_to(self, guest: Token) -> Invitation? {
+  claim if result is some(first) { @has_invitation(first) and is_from_friend(first, guest) }
+  claim every sent: Invitation {
+    if @has_invitation(sent) and is_from_friend(sent, guest) {
+      result is some(first) and first.at <= sent.at
+    }
+  }
+
+  for row in @invitations.all().under(guest) {
+    invariant every sent: Invitation {
+      if @has_invitation(sent) and is_from_friend(sent, guest) {
+        _rest.rows_left().has((guest, sent.at, sent.inviter))
+      }
+    }
+
+    (_, at, inviter) = row.key()
+    if inviter != guest { return Invitation { inviter, guest, at } }
+  }
+
+  none
 }

@@ -1,5 +1,5 @@
 // Finds the entries that no campaign can claim, and says why.
-import ./events { all_time, Entry, EntryId, Period, Token }
+import ./events { Entry, EntryId, Period, Token }
 import ./journeys { Window }
 import ./queries { is_in_period, Options }
 import ./reach
@@ -54,6 +54,7 @@ pub fn find(state: State, options: Options, page_size: Int) -> Page {
   }
 
   var entries = List<Unclaimed>()
+  var first_reached = Map<Token, Moment?>()  // so that a bot's history is read only once
   all = state.entries.all()
   for row in if options.after is some(id) { all.after(id) } else { all } {
     invariant every found in entries {
@@ -73,6 +74,8 @@ pub fn find(state: State, options: Options, page_size: Int) -> Page {
       }
     }
 
+    invariant every token, first in first_reached { state.is_first_reached(token, first) }
+
     entry = row.value()
     if not options.covers(entry) or journeys.assemble(state, entry, options.window).is_claimed() {
       continue
@@ -82,11 +85,9 @@ pub fn find(state: State, options: Options, page_size: Int) -> Page {
       return Page { next_after: entries[page_size - 1].id, entries }
     }
 
-    entries.push(Unclaimed {
-      id: row.key(),
-      entry,
-      reason: reason_for(state, entry, options.window),
-    })
+    first = first_reached.get_or_insert_by(entry.token, () => state.first_reached(entry.token))
+    reason = reason_for(state, entry, options.window, first)
+    entries.push(Unclaimed { id: row.key(), entry, reason })
   }
 
   Page { entries, next_after: none }
@@ -108,14 +109,14 @@ spec fn is_first_to_fit(reason: Reason, state: State, entry: Entry, window: Dura
   }
 }
 
-fn reason_for(state: State, entry: Entry, window: Window) -> Reason {
+fn reason_for(state: State, entry: Entry, window: Window, first_reached: Moment?) -> Reason {
+  proved require state.is_first_reached(entry.token, first_reached)
   claim is_first_to_fit(result, state, entry, window)
 
-  Entry { token, at } = entry
-  if was_reached(state, token, Period { first: at - window, last: at }) { return :word_of_mouth }
-  if was_reached(state, token, Period { ..all_time, last: at }) { return :too_old }
-  if was_reached(state, token, Period { ..all_time, first: at }) { return :too_late }
-  :no_contact
+  lookback = Period { first: entry.at - window, last: entry.at }
+  if was_reached(state, entry.token, lookback) { return :word_of_mouth }
+  first = first_reached else return :no_contact
+  if first < lookback.first { :too_old } else { :too_late }
 }
 
 fn was_reached(state: State, token: Token, period: Period) -> Bool {
