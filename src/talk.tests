@@ -1,11 +1,12 @@
 // Computing takes no time on a simulated clock, so a slow report here is one that sleeps.
 // slow/overload.sh tries real ones.
+import sim
 import system { FakeDisk }
 import server/saved_state
 
 with Fs, Disk, FileInfo, FileControl = FakeDisk.new()
 
-type Work = sleep(Duration) | query(Text)
+type Work = sleep(Duration) | query(Text) | crash
 
 // Starts each report at its second, and returns its reply with the second at which that came.
 fn replies_to(schedule: [(Int, Work)]) -> List<(Int, Text)> {
@@ -23,6 +24,7 @@ fn perform(work: Work) -> Text {
   match work {
     :sleep(time) => run_in_turn(() => if tasks.sleep(time) is :woke { "done" } else { none })
     :query(line) => report(line)
+    :crash => run_in_turn(() => panic("a bug in a report"))
   }
 }
 
@@ -56,6 +58,13 @@ test "a report that gets no turn in two minutes is told that the server is busy"
 test "a report that's refused gives up its turn" {
   refused = List.filled(5, (0, Work.query("EXPLAIN e1")))
   expect replies_to(refused).all(answer => answer == (0, "ERR no-such-entry"))
+}
+
+test "whatever stops a report, it gets a reply and gives up its turn" {
+  sim.allow_panics(5)
+  answers = replies_to(List.filled(5, (0, Work.crash)) + [(1, :query("UNCLAIMED"))])
+  expect answers[..5].all(answer => answer == (0, "ERR failed"))
+  expect answers[5] == (1, "OK 0")
 }
 
 test "a real report gives up at its deadline" {
