@@ -108,6 +108,8 @@ send one again.
 | `not-saved`, `maybe-saved` | The disk failed, or it or memory is full. Send the event again later. |
 | `busy` | There are too many connections, reports or wrong keys. Try later. |
 | `timed-out` | The report ran for two minutes. Ask for a shorter period or window. |
+| `out-of-memory` | The report didn't fit in memory. Ask for a shorter period or window, or try when no others are running. |
+| `failed` | The report met a bug in the server, whose log says where. |
 
 ## What's proved, and what isn't
 **Proved,** for any saved events and any options:

@@ -8,6 +8,8 @@ pub table Rejection | code: Str {
   bad_option        | "bad-option"
   no_such_entry     | "no-such-entry"
   timed_out         | "timed-out"
+  out_of_memory     | "out-of-memory"
+  failed            | "failed"
   sign_in_first     | "sign-in-first"
   bad_key           | "bad-key"
   forbidden         | "forbidden"

@@ -135,10 +135,21 @@ fn compute_answer(query: Query) -> Text? {
 }
 
 // `work` has to give up and return none at its deadline.
-fn run_in_turn(work: fn() -> Text? fails Rejection) -> Text {
+fn run_in_turn(work: concurrent fn() -> Text? fails Rejection) -> Text {
   slots.run_when_free("reports", () => max_running_reports, report_time_limit, () => {
-    tasks.limit_waits(report_time_limit, work) else fail Rejection.timed_out
+    tasks.limit_waits(report_time_limit, () => run_isolated(work)) else fail Rejection.timed_out
   }) else fail Rejection.busy
+}
+
+// A report that's stopped doesn't take its connection with it.
+fn run_isolated(work: concurrent fn() -> Text? fails Rejection) -> Text? {
+  tasks.isolated(work) catch tasks.StopReport(stop) {
+    match stop.reason {
+      :memory => fail Rejection.out_of_memory
+      :panic | :cpu => fail Rejection.failed
+      :canceled | :shutdown => none
+    }
+  }
 }
 
 pub fn send_goodbye(socket: net.Conn, reason: listener.EndReason) {
