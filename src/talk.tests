@@ -22,16 +22,28 @@ fn replies_to(schedule: [(Int, Work)]) -> List<(Int, Text)> {
 
 fn perform(work: Work) -> Text {
   match work {
-    :sleep(time) => run_in_turn(() => if tasks.sleep(time) is :woke { "done" } else { none })
+    :sleep(time) => slow_report(time)
     :query(line) => report(line)
     :crash => run_in_turn(() => panic("a bug in a report"))
   }
+}
+
+fn slow_report(time: Duration) -> Text {
+  run_in_turn(() => if tasks.sleep(time) is :woke { "done" } else { none })
 }
 
 test "a report has two minutes" {
   expect replies_to([(0, :sleep(119s)), (0, :sleep(121s))])
     == [(119, "done"), (120, "ERR timed-out")]
 }
+
+test "a report that's cut off before its two minutes are up is told to try later" {
+  cutoff = 1s * each(0..120)
+  expect tasks.cancel_when(() => slow_report(1h), () => _ = tasks.sleep(cutoff)) fails :busy
+}
+
+// cores.compute gives up at once if too much work is waiting.
+expect run_in_turn(() => none) fails :busy
 
 test "three slow reports don't hold up a fourth" {
   slow = List.filled(3, (0, Work.sleep(1h)))
