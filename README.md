@@ -106,7 +106,7 @@ send one again.
 | `conflict` | That entry id already has another token or time. |
 | `no-such-entry` | No entry has that id. |
 | `not-saved`, `maybe-saved` | The disk failed, or it or memory is full. Send the event again later. |
-| `busy` | There are too many connections, reports or wrong keys. Try later. |
+| `busy` | There are too many connections, reports or wrong keys, or a shutdown cut the report off. Try later. |
 | `timed-out` | The report ran for two minutes. Ask for a shorter period or window. |
 | `out-of-memory` | The report didn't fit in memory. Ask for a shorter period or window, or try when no others are running. |
 | `failed` | The report met a bug in the server, whose log says where. |

@@ -137,8 +137,12 @@ fn compute_answer(query: Query) -> Text? {
 // `work` has to give up and return none at its deadline.
 fn run_in_turn(work: concurrent fn() -> Text? fails Rejection) -> Text {
   slots.run_when_free("reports", () => max_running_reports, report_time_limit, () => {
-    tasks.limit_waits(report_time_limit, () => run_isolated(work)) else fail Rejection.timed_out
+    tasks.limit_waits(report_time_limit, () => run_isolated(work) else fail reason_for_giving_up())
   }) else fail Rejection.busy
+}
+
+fn reason_for_giving_up() -> Rejection {
+  if tasks.cancel_reason() is some(:timed_out) { :timed_out } else { :busy }
 }
 
 // A report that's stopped doesn't take its connection with it.
