@@ -13,6 +13,19 @@ SPEC.md is silent on these. Each says what the program does today.
   can earn from several entries.
 - **Should a chain of invitations be cut off at some depth?** It isn't, since SPEC.md says to follow
   it to its source. A limit would keep a long chain of bots from making a report time out.
+- **Should planners be able to leave a token out?** They can't, and no event is ever deleted. So one
+  token with about 30,000 views and as many entries, such as a placeholder that many visitors share,
+  makes the reports that cover them time out for good. A cap on a token's entries would also do.
+- **Should a report stop when its planner hangs up?** It runs on, so four slow ones that were given
+  up on keep everyone waiting for two minutes. Stopping it would also cut off a client that closes
+  only its sending side and then reads, as `nc -N` does, since the two look the same to the server.
+- **May a circle of invitations change which campaign is paid?** It may, if one of them opens a new
+  chain, though the entry is worth no more. Ignoring all of a circle's invitations would lose real chains.
+- **Do times need to be finer than a microsecond?** Further digits are dropped, so a contact that's
+  after its entry, but in the same microsecond, earns. So can one just after an entry in a leap second,
+  which is read as the next second. Such times could be refused, or saved in a new layout.
+- **Should each sender have entry ids of its own?** They share them, so two senders can report one
+  entry. But one can also take an id that another needs, or learn from `conflict` that it's taken.
 
 ## Rules that must always hold
 1. Under every rule, an entry's whole-number shares add up to exactly one entry's worth.
@@ -20,7 +33,8 @@ SPEC.md is silent on these. Each says what the program does today.
 3. Circular invitations never create extra credit.
 4. Every entry in a report is either shared among campaigns or counted as unclaimed, and never both.
 5. An event that was confirmed is never lost, and one that's sent again never counts twice.
-6. The order in which events arrive never changes a report.
+6. The order in which events arrive never changes a report, except that of two different entries with
+   one id, the first to arrive is kept.
 7. Only senders can add events, and only planners can read reports.
 
 ## Other rules

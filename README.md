@@ -49,8 +49,9 @@ total entries=3 unclaimed=1 credit=2000000
 1 poster credit=1000000 percent=50.0 invited=1000000
 ```
 
-`SENDER_KEYS` and `PLANNER_KEYS` hold `name:key` pairs, separated by commas. Events are saved in the
-folder that `DATA` names, or in ./data. Use one folder for each game.
+`SENDER_KEYS` and `PLANNER_KEYS` hold `name:key` pairs, separated by commas. Make each key from 16
+random bytes, with no spaces, as above. Events are saved in the folder that `DATA` names, or in
+./data. Use one folder for each game.
 
 ## How credit is shared
 An entry is worth **1,000,000**. A *contact* is a view or a click. An entry's *steps* are the
@@ -113,8 +114,8 @@ send one again.
 
 ## What's proved, and what isn't
 **Proved,** for any saved events and any options:
-- Under every rule, a claimed entry's shares add up to exactly 1,000,000, and none is negative. An
-  unclaimed entry has no shares.
+- Under every rule, a claimed entry's shares add up to exactly one entry's worth, and none is
+  negative. An unclaimed entry has no shares.
 - No share goes to a contact that's after the entry or before its window, however many invitations
   away it is.
 - An entry's steps have every contact that's *behind* it, and no other. That's a saved contact in its
@@ -128,7 +129,8 @@ send one again.
 - A campaign `claims` just the entries that one of its contacts is behind, and its credit is never more
   than they're worth.
 - A page of `UNCLAIMED` holds the period's next unclaimed entries in order, with none skipped or
-  repeated. If it leaves any out, it's full and gives the id to go on from.
+  repeated. If it leaves any out, it's full and gives the id to go on from. Each entry has the first
+  reason that fits.
 - Adding an event adds that event and no other, and is refused only if its entry id belongs to another
   entry. No change alters or removes a saved event.
 - No code saves events except for a connection that has passed the key check as a sender, or reads them
@@ -138,27 +140,36 @@ The proofs stop at the parsed request on one side, and at the numbers behind a r
 assume that Stet's store and its comparison of keys work as documented. They cover the reports that
 finish, and don't rule out one that panics or times out.
 
-**Checked at run time:** that a lookup finds no other person's events. The proofs about steps, shares
+**Checked at run time:** that a period's lookup finds no other person's events. The proofs about steps, shares
 and reports rest on that. Each write is also checked for altering or removing an event.
 
 **Only tested:**
 - Against a slow model, with varied entries, windows, half-lives and periods: which invitations are
   steps, which contact `last` pays, how `recency` splits, and how ties are settled. Also every line of
-  the four reports, with each campaign's exact credit, `invited`, `moved`, `swing`, places, percentages
-  and reasons.
+  the four reports, with each campaign's exact credit, `invited`, `moved`, `swing`, places and
+  percentages. That covers an entry's worth being 1,000,000, and a report's using the rule and
+  options that were asked for.
 - That repeats and the order of arrival change no report, and that an invitation which only closes a
   circle changes no share.
-- Parsing, and that an event which got `OK` is saved, and survives crashes and disk faults.
+- Parsing, and that each role's keys come from its own variable.
+- That an event which got `OK` is saved, and survives crashes and disk faults.
 - That the replies to a sender or a stranger don't depend on what's saved, apart from `conflict`, and
   that no key is logged or saved.
-- `busy`, `timed-out`, and that reports run again afterward. slow/overload.sh tries the real two-minute
-  limit on the built server. It takes four minutes, so `stet test` doesn't run it.
+- That a bot's events outside the window don't hold up a report.
+- `busy`, `timed-out`, `out-of-memory` and `failed`, and that reports run again afterward.
+  slow/overload.sh tries the real two-minute limit on the built server. It takes four minutes, so
+  `stet test` doesn't run it. `busy` for too many wrong keys has no test.
 
 ## Limits
 - On one core, two million events took 11 s to collect and 85 MB to hold, and `COMPARE` took 1.6 s.
   Every event stays in memory, and none is ever deleted.
-- A report traces each entry afresh. So if tens of thousands of entries each have tens of thousands
-  of steps, as in a long chain of bots, it times out. Senders are still served meanwhile.
+- A report traces each entry afresh, so its time goes by all of its entries' steps together.
+  `COMPARE` took 11 s on a circle of 4,000 bots who all entered, and would time out at about 13,000.
+  Senders are still served meanwhile.
+- A report holds all of one entry's steps at once. With short names that's about 250 bytes each, or
+  500 for `EXPLAIN`. `STET_MEMORY` sets the server's limit, as in `STET_MEMORY=2G`.
+- Wrong keys are limited only if they're under 16 bytes and come from a public address. So on a private
+  network or through a tunnel, a short key can be guessed at full speed.
 - Connections aren't encrypted, so use a private network or a tunnel. Senders are trusted to tell
   the truth, and have no quotas. From `conflict`, one can learn that an entry id is taken, and test a
   guess at its token and time.
