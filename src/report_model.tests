@@ -1,15 +1,16 @@
-// Compares each line of the four reports with a slow model that's written from README.md and
+// Compares each line of the reports with a slow model that's written from README.md and
 // NOTES.md. The model borrows one thing from the real code: how the recency rule rounds its shares,
 // which model.tests checks in the same games.
 import random
 import time { Timestamp }
 import ./credit { Rule }
-import ./events { Campaign, Contact, Entry, EntryId }
+import ./events { Campaign, Contact, Entry, EntryId, Event, Invitation, Token }
 import ./journeys
 import ./model
+import ./protocol
 import ./queries { Query, Question }
 import ./replies
-import ./samples { Game, random_game, state_of }
+import ./samples { Game, people, random_game, state_of }
 
 // What one contact earns from one entry, under each rule.
 data Payment { id: EntryId, ad: Contact, is_invited: Bool, amounts: [Int; 3] }
@@ -173,4 +174,77 @@ test "the order of arrival and repeats change no report" (seed: u64, rule: Rule)
 test "the games give every reason for an unclaimed entry" {
   reason = each("word-of-mouth", "too-old", "too-late", "no-contact")
   expect any seed in 0..100 { ask(random_game(u64(seed)), :unclaimed).contains(reason) }
+}
+
+// ## Finding a token, and leaving it out
+
+fn names(event: Event, token: Token) -> Bool {
+  match event {
+    :contact(ad) => ad.token == token
+    :invitation(sent) => sent.inviter == token or sent.guest == token
+    :entry(_, entry) => entry.token == token
+  }
+}
+
+fn reply_to(history: [Event], line: Str) -> Text {
+  replies.answer(state_of(history), protocol.parse_query(line)) catch reason { reason.reply() }
+}
+
+test "BUSIEST agrees with the model" (seed: u64, invitations: List<(u8, u8)>) {
+  tokens = people + List.filled_by(20, number => Token("{["a", "Z"][number % 2]}{number}"))
+  history = random_game(seed).history
+    + invitations.map(((a, b)) => samples.invite(tokens[a % 25], tokens[b % 25], 1))
+  var saved = List<Event>()
+  for event in history { saved.push_unique(event) }
+
+  counts = tokens.sorted().map(token => (token, saved.count(event => names(event, token))))
+  busiest = counts.filter(((_, count)) => count > 0).sorted_by(((_, count)) => -count)
+  lines = busiest.first_items(10).map(((token, count)) => "token {token} events={count}")
+  expect reply_to(history, "BUSIEST") == reply_of(lines)
+}
+
+// A line for each report that a planner could ask for with the game's window and period.
+fn requests_for(game: Game) -> List<Text> {
+  window = "window={game.options.window.seconds()}s"
+  var period = ""
+  if game.options.from is some(start) { period.add(" from={Timestamp.of(start)}") }
+  if game.options.before is some(end) { period.add(" before={Timestamp.of(end)}") }
+  commands = [
+    "RANK first",
+    "RANK last",
+    "RANK recency half-life=9m",
+    "COMPARE",
+    "UNCLAIMED",
+    "UNCLAIMED after=e3",
+  ]
+  commands.map(command => "{command} {window}{period}")
+    + game.entries().map(((id, _)) => "EXPLAIN {id} {window}")
+}
+
+// Some of the game's entrants get up to 40 invitations from this token, just around their entries.
+fn flood_from(inviter: Token, game: Game, edit rng: random.Rng) -> List<Event> {
+  game.entries().first_items(rng.below(4)).flat_map(((_, entry)) => {
+    List.filled_by(rng.below(41), i => {
+      Event.invitation(Invitation { inviter, guest: entry.token, at: entry.at + 1us * (5 - i) })
+    })
+  })
+}
+
+test "a report without some tokens is the report of a game that they had no part in" (seed: u64) {
+  game = random_game(seed)
+  var rng = random.new(~seed)
+  tokens = people + [Token("an"), "Ann"]
+  without = List.filled_by(1 + rng.below(3), _ => tokens[rng.below(tokens.size)])
+  history = game.history + flood_from(without[0], game, edit rng)
+  rest = history.filter(event => not without.any(token => names(event, token)))
+  left_out = Ledger(game).entries.count(((_, entry)) => without.has(entry.token))
+
+  option = "without=" + without.map(token => Text(token)).join(",")
+  for request in requests_for(game) {
+    expected = reply_to(rest, request).lines().map(line => {
+      if line.starts_with("total ") { "{line} left-out={left_out}\n" } else { "{line}\n" }
+    })
+
+    expect reply_to(history, "{request} {option}") == expected.join("")
+  }
 }
