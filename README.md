@@ -92,6 +92,7 @@ send one again.
 | `COMPARE` | The credit that's `moved` between campaigns if one rule replaces another. For each campaign: the entries that it `claims` if it counts alone, its credit and place under each rule, and its `swing` from best rule to worst. |
 | `UNCLAIMED` | Unclaimed entries, 1,000 at a time. If the last line is `more after=ID`, ask again with that option. The reason is the first that fits: `word-of-mouth` (invited, with no ad behind it), `too-old` (reached before the window), `too-late` (reached after entering) or `no-contact`. |
 | `EXPLAIN entry-id` | The entry's steps, and what each earns under each rule. |
+| `BUSIEST` | The ten tokens that are named in the most saved events, as `token NAME events=N`. The most come first, and ties go by the names' bytes. An invitation counts once for each different token in it. It takes no options. |
 
 | Option | Meaning | For |
 |-|-|-|

@@ -295,6 +295,7 @@ fn snoop() -> List<Text> {
     COMPARE
     RANK last
     UNCLAIMED
+    BUSIEST
     VIEW ann poster 2027-01-04T12:00:00Z
     INVITE ann bob 2027-01-04T12:00:00Z
     ENTER ann e2 2027-01-05T12:00:00Z
@@ -315,7 +316,7 @@ test "only a planner can tell what's saved, beyond that an entry id is taken" {
   )
   with_server(() => {
     expect send(secret).lines() == secret.lines().map(_ => "OK")
-    expect snoop() == ["ERR forbidden\n".repeat(4) + "OK\nOK\nOK\nERR conflict", "ERR bad-key"]
+    expect snoop() == ["ERR forbidden\n".repeat(5) + "OK\nOK\nOK\nERR conflict", "ERR bad-key"]
   })
 }
 
@@ -329,5 +330,28 @@ test "no key reaches the log or the disk, even when it's tried for the wrong rol
     for key in [sender_key, planner_key] {
       expect not since.was_logged(key) and count_writes_containing(key) == 0
     }
+  })
+}
+
+test "BUSIEST lists ten tokens, and counts a repeat or an invitation to oneself once" {
+  events =
+    "a b c d e f g h i j k l".words().map(token => "VIEW {token} x") + ["INVITE k k", "INVITE l k"]
+  lines = (events + events).map(event => "{event} 2027-01-05T12:00:00Z")
+  with_server(() => {
+    expect ask("BUSIEST") == "OK 0"
+    expect send(lines.join("\n")).lines() == lines.map(_ => "OK")
+    expect ask("BUSIEST") == """
+      OK 10
+      token k events=3
+      token l events=2
+      token a events=1
+      token b events=1
+      token c events=1
+      token d events=1
+      token e events=1
+      token f events=1
+      token g events=1
+      token h events=1
+      """
   })
 }

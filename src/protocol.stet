@@ -15,7 +15,7 @@ pub fn parse_sign_in(line: [u8]) -> (Role, Text)? {
 
 table role_for(command: Str) -> Role? {
   "VIEW" or "CLICK" or "INVITE" or "ENTER" => :sender
-  "EXPLAIN" or "RANK" or "COMPARE" or "UNCLAIMED" => :planner
+  "EXPLAIN" or "RANK" or "COMPARE" or "UNCLAIMED" or "BUSIEST" => :planner
   else                                     => none
 }
 
@@ -68,6 +68,7 @@ pub fn parse_query(line: [u8]) -> Query {
       (Question.explain(parse_id(id)), parse_options(words[2..], entry_options))
     ["COMPARE", ..] => (Question.compare, parse_options(words[1..], total_options))
     ["UNCLAIMED", ..] => (Question.unclaimed, parse_options(words[1..], list_options))
+    ["BUSIEST", ..] => (Question.busiest, parse_options(words[1..], []))
     ["RANK", rule, ..] =>
       (Question.rank(parse_rule(rule)), parse_options(words[2..], total_options))
     else => fail Rejection.bad_arguments

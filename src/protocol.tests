@@ -26,6 +26,8 @@ test "a time is cut to the microsecond, and a leap second is read as the next se
 }
 
 expect parse_event("EXPLAIN e1") fails :forbidden
+expect parse_query("BUSIEST window=1d") fails :bad_option
+expect parse_query("BUSIEST 10") fails :bad_option
 expect parse_query("RANK") fails :bad_arguments
 expect parse_query("RANK best") fails :bad_rule
 expect parse_query("RANK last from=today") fails :bad_time

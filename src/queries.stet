@@ -5,7 +5,7 @@ import ./journeys { Window }
 
 pub data Query { question: Question, options: Options }
 
-pub type Question = explain(EntryId) | rank(Rule) | compare | unclaimed
+pub type Question = explain(EntryId) | rank(Rule) | compare | unclaimed | busiest
 
 pub data Options {
   window: Window = 24h * 30,

@@ -1,5 +1,6 @@
 // Writes the answers to planners' queries.
 import time { Timestamp }
+import ./busiest
 import ./credit { Rule }
 import ./events { Entry, EntryId }
 import ./journeys
@@ -10,6 +11,7 @@ import ./totals { add_up, Totals }
 import ./unclaimed { Page }
 
 const page_size = 1_000
+const busiest_count = 10
 
 pub fn answer(state: State, query: Query) -> Text {
   lines = match query.question {
@@ -17,6 +19,7 @@ pub fn answer(state: State, query: Query) -> Text {
     :rank(rule) => ranking(add_up(state, query.options), rule)
     :unclaimed => unclaimed_list(unclaimed.find(state, query.options, page_size))
     :compare => comparison(add_up(state, query.options))
+    :busiest => busiest_list(state)
   }
 
   var reply = "OK {lines.size}\n"
@@ -84,6 +87,10 @@ fn unclaimed_list(page: Page) -> List<Text> {
     page.entries.map(found => "{entry_line(found.id, found.entry)} reason={found.reason.code}")
   if page.next_after is some(id) { lines.push("more after={id}") }
   lines
+}
+
+fn busiest_list(state: State) -> List<Text> {
+  busiest.find(state, busiest_count).map(tally => "token {tally.token} events={tally.events}")
 }
 
 fn entry_line(id: EntryId, entry: Entry) -> Text {

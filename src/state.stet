@@ -99,6 +99,17 @@ pub fn State.add(edit self, event: Event) {
 
 // ## Lookups
 
+// Visits a token once for each saved event that names it.
+pub fn State.for_each_mention(self, visit: fn(Token)) {
+  for row in @contacts.all() { visit(row.key().0) }
+  for row in @entries.all() { visit(row.value().token) }
+  for row in @invitations.all() {
+    (guest, _, inviter) = row.key()
+    visit(guest)
+    if inviter != guest { visit(inviter) }
+  }
+}
+
 // The prover can't tell that a range has only one person's keys, so the next two test that.
 // Narrowing the walks by `under` would prove it, but makes reports about 8% slower.
 pub fn State.contacts_of(self, token: Token, period: Period) -> List<Contact> {
