@@ -13,9 +13,6 @@ SPEC.md is silent on these. Each says what the program does today.
   can earn from several entries.
 - **Should a chain of invitations be cut off at some depth?** It isn't, since SPEC.md says to follow
   it to its source. A limit would keep a long chain of bots from making a report time out.
-- **Should planners be able to leave a token out?** They can't, and no event is ever deleted. So one
-  token with about 30,000 views and as many entries, such as a placeholder that many visitors share,
-  makes the reports that cover them time out for good. A cap on a token's entries would also do.
 - **Should a report stop when its planner hangs up?** It runs on, so four slow ones that were given
   up on keep everyone waiting for two minutes. Stopping it would also cut off a client that closes
   only its sending side and then reads, as `nc -N` does, since the two look the same to the server.
@@ -31,11 +28,14 @@ SPEC.md is silent on these. Each says what the program does today.
 1. Under every rule, an entry's whole-number shares add up to exactly one entry's worth.
 2. A contact after the entry, or outside its lookback window, earns nothing.
 3. Circular invitations never create extra credit.
-4. Every entry in a report is either shared among campaigns or counted as unclaimed, and never both.
+4. Whoever is left out, each entry of a report's period is exactly one of these: shared in full among
+   campaigns, unclaimed, or left out.
 5. An event that was confirmed is never lost, and one that's sent again never counts twice.
 6. The order in which events arrive never changes a report, except that of two different entries with
    one id, the first to arrive is kept.
 7. Only senders can add events, and only planners can read reports.
+8. A token that's left out has no effect on a report, apart from the count in `left-out`. No credit goes
+   to its contacts or through its invitations.
 
 ## Other rules
 - Both ends of a window are inside it: a contact at the moment of the entry counts, and so does one

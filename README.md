@@ -99,6 +99,12 @@ send one again.
 | `window=30d` | The lookback window, in `s`, `m`, `h` or `d`. This is the default. | all |
 | `half-life=7d` | The half-life for `recency`. This is the default. | all but `UNCLAIMED` |
 | `from=TIME`, `before=TIME` | Only the entries that were made in that period. | all but `EXPLAIN` |
+| `without=TOKEN,TOKEN,…` | Leaves those tokens out of this one request. | all |
+
+With `without`, the reply is what it would be if the tokens' views, clicks and entries were absent, and
+the invitations from or to them too. The `total` line then ends with `left-out=N`, the number of their
+entries in the period. A token that's unknown or listed twice is harmless. So if a placeholder that many
+visitors share makes the reports time out, find it with `BUSIEST`, and ask for `COMPARE without=null`.
 
 | `ERR` and | Meaning |
 |-|-|
@@ -106,11 +112,11 @@ send one again.
 | `unknown-command`, `bad-arguments`, `bad-name`, `bad-time`, `bad-rule`, `bad-option` | The line is malformed. |
 | `forbidden` | The command belongs to the other role. |
 | `conflict` | That entry id already has another token or time. |
-| `no-such-entry` | No entry has that id. |
+| `no-such-entry` | No entry has that id, or its token is left out. |
 | `not-saved`, `maybe-saved` | The disk failed, or it or memory is full. Send the event again later. |
 | `busy` | There are too many connections, reports or wrong keys, or a shutdown cut the report off. Try later. |
-| `timed-out` | The report ran for two minutes. Ask for a shorter period or window. |
-| `out-of-memory` | The report didn't fit in memory. Ask for a shorter period or window, or try when no others are running. |
+| `timed-out` | The report ran for two minutes. Ask for a shorter period or window, or leave out the busiest tokens. |
+| `out-of-memory` | The report didn't fit in memory. Do the same, or try when no others are running. |
 | `failed` | The report met a bug in the server, whose log says where. |
 
 ## What's proved, and what isn't

@@ -3,7 +3,8 @@ import ./samples { click, day, invite, state_of, view }
 
 // Describes the shares of an entry of Ann's on day 40, whose window begins on day 10.
 fn shares_of(history: [Event], rule: Rule, half_life: HalfLife = 24h) -> List<Text> {
-  journey = journeys.assemble(state_of(history), Entry { token: "ann", at: day(40) }, 24h * 30)
+  saved = state_of(history)
+  journey = journeys.assemble(saved.without(Set()), Entry { token: "ann", at: day(40) }, 24h * 30)
   divide(journey, rule, half_life).map(share => "{share.contact.campaign} {share.amount}").sorted()
 }
 

@@ -4,7 +4,7 @@ part proofs/search
 
 import ./events { Contact, Entry, Invitation, Period, Token }
 import ./reach
-import ./state { State }
+import ./state { FilteredState }
 
 // How long before an entry a step may be.
 pub type Window = Duration where it >= 0s
@@ -99,7 +99,7 @@ data Link { invitation: Invitation, guest_leg: Size }
 
 // If several chains of invitations lead to one step, it goes with the chain that reached the
 // entrant last.
-pub fn assemble(state: State, entry: Entry, window: Window) -> Journey {
+pub fn assemble(state: FilteredState, entry: Entry, window: Window) -> Journey {
   claim result.entry == entry and result.window == window
 
   // It has each contact that's behind the entry, and no other. One of those is enough for a claim.
@@ -163,7 +163,7 @@ pub fn assemble(state: State, entry: Entry, window: Window) -> Journey {
   Journey { entry, window, legs }
 }
 
-fn read_leg(state: State, token: Token, period: Period) -> Leg {
+fn read_leg(state: FilteredState, token: Token, period: Period) -> Leg {
   claim result.token == token and result.period == period
   claim owns_its_contacts(result) and repeats_no_contact(result)
   claim every step in result.steps { step is :contact(ad) and state.has_contact(ad) }
@@ -178,7 +178,7 @@ fn read_leg(state: State, token: Token, period: Period) -> Leg {
   }
 }
 
-fn links_into(state: State, leg: Leg, position: Size) -> List<Link> {
+fn links_into(state: FilteredState, leg: Leg, position: Size) -> List<Link> {
   claim every link in result {
     link.guest_leg == position
       and state.has_invitation(link.invitation)

@@ -3,7 +3,8 @@ import ./samples { click, day, invite, state_of, view }
 
 // Describes the steps before an entry of Ann's on day 40, whose window begins on day 10.
 fn steps_of(history: [Event]) -> List<Text> {
-  found = assemble(state_of(history), Entry { token: "ann", at: day(40) }, 24h * 30)
+  saved = state_of(history)
+  found = assemble(saved.without(Set()), Entry { token: "ann", at: day(40) }, 24h * 30)
   expect found.is_claimed() == not found.steps().is_empty()
   found.steps().sorted_by(step => step.at()).map(step => match step {
     :contact(contact) => "{contact.token}:{contact.campaign}"

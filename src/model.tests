@@ -94,7 +94,8 @@ fn time_of(step: Node) -> Moment {
 }
 
 fn real_shares(history: [Event], rule: Rule) -> List<(Contact, Int)> {
-  journey = journeys.assemble(state_of(history), entry, window)
+  saved = state_of(history)
+  journey = journeys.assemble(saved.without(Set()), entry, window)
   credit.divide(journey, rule, 24h).map(share => (share.contact, share.amount))
 }
 
@@ -139,7 +140,7 @@ test "each rule agrees with the model for any entry, window and half-life" (seed
   saved = state_of(game.history)
   half_life = game.options.half_life
   for (_, entered) in game.entries() {
-    journey = journeys.assemble(saved, entered, game.options.window)
+    journey = journeys.assemble(saved.without(Set()), entered, game.options.window)
     steps = steps_of(game.history, entered, game.options.window)
     whole = ads_in(steps).map(contact => Share { contact, amount: 1_000_000 })
     by_time = whole.sorted_by(share => order_of(:contact(share.contact)))

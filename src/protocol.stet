@@ -57,9 +57,9 @@ fn parse_contact(kind: ContactKind, token: Str, campaign: Str, at: Str) -> Conta
 
 // ## Planners
 
-const entry_options: [Str] = ["window", "half-life"]
-const total_options: [Str] = ["window", "half-life", "from", "before"]
-const list_options: [Str] = ["window", "from", "before", "after"]
+const entry_options: [Str] = ["window", "half-life", "without"]
+const total_options: [Str] = ["window", "half-life", "from", "before", "without"]
+const list_options: [Str] = ["window", "from", "before", "after", "without"]
 
 pub fn parse_query(line: [u8]) -> Query {
   words = words_from(:planner, line)
@@ -89,6 +89,7 @@ fn parse_options(words: [Str], allowed: [Str]) -> Options {
       "from" => options.from = parse_time(value)
       "before" => options.before = parse_time(value)
       "after" => options.after = parse_id(value)
+      "without" => options.without = parse_token_list(value)
       else => panic("an allowed option isn't handled")
     }
   }
@@ -119,6 +120,10 @@ fn parse_duration(word: Str) -> Duration {
   count = word.trim_suffix(letter).to_int() else fail Rejection.bad_option
   if not 0 <= count <= max_duration / unit { fail Rejection.bad_option }
   unit * count
+}
+
+fn parse_token_list(word: Str) -> Set<Token> {
+  Set.of(word.split(',').map(name => Token.of(name) else fail Rejection.bad_option))
 }
 
 fn parse_token(word: Str) -> Token { Token.of(word) else fail Rejection.bad_name }

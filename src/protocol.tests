@@ -65,9 +65,18 @@ test "a bad option is refused" {
   expect parse_query("EXPLAIN e1 {option}") fails :bad_option
 }
 
+expect parse_query("COMPARE without=a,YQ==,a").options.without == Set.of([Token("a"), "YQ=="])
+
+test "a bad list of tokens is refused" {
+  command = each("COMPARE", "RANK last", "UNCLAIMED", "EXPLAIN e1")
+  list = each(Text(""), ",", "a,", ",a", "a,,b", "a*b", "a, b", "a".repeat(129), "a without=b")
+  expect parse_query("{command} without={list}") fails :bad_option
+}
+
 test "no line makes a parser panic" (line: List<u8>, value: Text) {
   _ = parse_sign_in(line)
   _ = parse_event(line) catch _ {}
   _ = parse_query(line) catch _ {}
   _ = parse_query("EXPLAIN e1 window={value}") catch _ {}
+  _ = parse_query("EXPLAIN e1 without={value}") catch _ {}
 }

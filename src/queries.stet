@@ -1,6 +1,6 @@
 // What planners ask.
 import ./credit { HalfLife, Rule }
-import ./events { Entry, EntryId }
+import ./events { Entry, EntryId, Token }
 import ./journeys { Window }
 
 pub data Query { question: Question, options: Options }
@@ -12,7 +12,8 @@ pub data Options {
   half_life: HalfLife = 24h * 7,
   from: Moment? = none,
   before: Moment? = none,
-  after: EntryId? = none,  // where the previous page of a list ended
+  after: EntryId? = none,       // where the previous page of a list ended
+  without: Set<Token> = Set(),  // empty only if the option wasn't given
 }
 
 // Whether a report includes the entry. Periods that meet have no entry in common.

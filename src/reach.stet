@@ -1,11 +1,18 @@
-// Says which contacts may earn from an entry, in terms of the saved events alone. Only claims use
-// this. It must share no code with journeys.stet, which is proved to find just these contacts.
+// Says which contacts may earn from an entry, in terms of the saved events that aren't left
+// out. Only claims use this. It must share no code with journeys.stet, which is proved to find just
+// these contacts.
 import ./events { Campaign, Contact, Entry, Invitation, Token }
-import ./state { State }
+import ./state { FilteredState }
 
 // Whether this person's steps at this moment came in time for the entry. Either they're the
 // entrant, or they went on to start a chain of at most `hops` invitations that reached the entrant.
-pub spec fn leads_to(state: State, entry: Entry, token: Token, at: Moment, hops: Int) -> Bool {
+pub spec fn leads_to(
+  state: FilteredState,
+  entry: Entry,
+  token: Token,
+  at: Moment,
+  hops: Int,
+) -> Bool {
   decreases max(hops, 0)
 
   if token == entry.token and at <= entry.at { return true }
@@ -18,23 +25,38 @@ pub spec fn leads_to(state: State, entry: Entry, token: Token, at: Moment, hops:
 }
 
 // Times never fall on the way to the entry, so if a contact is in the window, its chain is too.
-pub spec fn is_behind(state: State, entry: Entry, window: Duration, contact: Contact) -> Bool {
+pub spec fn is_behind(
+  state: FilteredState,
+  entry: Entry,
+  window: Duration,
+  contact: Contact,
+) -> Bool {
   state.has_contact(contact)
     and entry.at - window <= contact.at
     and any hops: Size { leads_to(state, entry, contact.token, contact.at, hops) }
 }
 
-pub spec fn can_be_claimed(state: State, entry: Entry, window: Duration) -> Bool {
+pub spec fn can_be_claimed(state: FilteredState, entry: Entry, window: Duration) -> Bool {
   any contact: Contact { is_behind(state, entry, window, contact) }
 }
 
-pub spec fn can_claim(campaign: Campaign, state: State, entry: Entry, window: Duration) -> Bool {
+pub spec fn can_claim(
+  campaign: Campaign,
+  state: FilteredState,
+  entry: Entry,
+  window: Duration,
+) -> Bool {
   any contact: Contact {
     contact.campaign == campaign and is_behind(state, entry, window, contact)
   }
 }
 
-pub proof fn an_own_contact_is_enough(state: State, entry: Entry, window: Duration, ad: Contact) {
+pub proof fn an_own_contact_is_enough(
+  state: FilteredState,
+  entry: Entry,
+  window: Duration,
+  ad: Contact,
+) {
   require state.has_contact(ad), ad.token == entry.token, entry.at - window <= ad.at <= entry.at
   claim can_be_claimed(state, entry, window)
 }

@@ -6,20 +6,21 @@ import ./events { Entry, EntryId }
 import ./journeys
 import ./queries { Options, Query }
 import ./rejection { Rejection }
-import ./state { State }
+import ./state { FilteredState, State }
 import ./totals { add_up, Totals }
 import ./unclaimed { Page }
 
 const page_size = 1_000
 const busiest_count = 10
 
-pub fn answer(state: State, query: Query) -> Text {
+pub fn answer(saved: State, query: Query) -> Text {
+  state = saved.without(query.options.without)
   lines = match query.question {
     :explain(id) => explanation(state, id, query.options)
-    :rank(rule) => ranking(add_up(state, query.options), rule)
+    :rank(rule) => ranking(add_up(state, query.options), rule, query.options)
     :unclaimed => unclaimed_list(unclaimed.find(state, query.options, page_size))
-    :compare => comparison(add_up(state, query.options))
-    :busiest => busiest_list(state)
+    :compare => comparison(add_up(state, query.options), query.options)
+    :busiest => busiest_list(saved)
   }
 
   var reply = "OK {lines.size}\n"
@@ -27,8 +28,8 @@ pub fn answer(state: State, query: Query) -> Text {
   reply
 }
 
-fn explanation(state: State, id: EntryId, options: Options) -> List<Text> {
-  entry = state.entries.get(id) else fail Rejection.no_such_entry
+fn explanation(state: FilteredState, id: EntryId, options: Options) -> List<Text> {
+  entry = state.entry(id) else fail Rejection.no_such_entry
   journey = journeys.assemble(state, entry, options.window)
   earnings = Map.of(Rule.all, rule => {
     shares = credit.divide(journey, rule, options.half_life)
@@ -48,8 +49,8 @@ fn explanation(state: State, id: EntryId, options: Options) -> List<Text> {
   lines
 }
 
-fn ranking(sums: Totals, rule: Rule) -> List<Text> {
-  var lines: List<Text> = [total_line(sums)]
+fn ranking(sums: Totals, rule: Rule, options: Options) -> List<Text> {
+  var lines: List<Text> = [total_line(sums, options)]
   for campaign, place in sums.ranking(rule) {
     earnings = sums.campaigns[campaign]
     lines.push(
@@ -61,8 +62,8 @@ fn ranking(sums: Totals, rule: Rule) -> List<Text> {
 }
 
 // The campaigns that depend most on the choice of rule come first.
-fn comparison(sums: Totals) -> List<Text> {
-  var lines: List<Text> = [total_line(sums)]
+fn comparison(sums: Totals, options: Options) -> List<Text> {
+  var lines: List<Text> = [total_line(sums, options)]
   for i, from in Rule.all {
     for to in Rule.all[i + 1..] {
       lines.push("moved {from.name} {to.name} {portion(sums.moved(from, to), sums)}")
@@ -97,8 +98,9 @@ fn entry_line(id: EntryId, entry: Entry) -> Text {
   "enter {entry.token} {id} {Timestamp.of(entry.at)}"
 }
 
-fn total_line(sums: Totals) -> Text {
-  "total entries={sums.entries} unclaimed={sums.unclaimed} credit={sums.credit()}"
+fn total_line(sums: Totals, options: Options) -> Text {
+  line = "total entries={sums.entries} unclaimed={sums.unclaimed} credit={sums.credit()}"
+  if options.without.is_empty() { line } else { "{line} left-out={sums.left_out}" }
 }
 
 // Shows an amount, and how much that is of all the campaigns' credit.

@@ -67,6 +67,7 @@ test "a shorter window leaves more entries unclaimed" {
 }
 
 expect ask([], "RANK last") == "OK 1\ntotal entries=0 unclaimed=0 credit=0"
+expect ask([], "RANK last without=YQ==") == "OK 1\ntotal entries=0 unclaimed=0 credit=0 left-out=0"
 
 test "a comparison shows how much credit the choice of rule moves" {
   expect ask(game, "COMPARE") == """

@@ -16,7 +16,8 @@ import ./samples { Game, people, random_game, state_of }
 data Payment { id: EntryId, ad: Contact, is_invited: Bool, amounts: [Int; 3] }
 
 fn payments_for(game: Game, id: EntryId, entry: Entry) -> List<Payment> {
-  journey = journeys.assemble(state_of(game.history), entry, game.options.window)
+  saved = state_of(game.history)
+  journey = journeys.assemble(saved.without(Set()), entry, game.options.window)
   shares = credit.divide(journey, :recency, game.options.half_life)
   ads = model.ads_in(model.steps_of(game.history, entry, game.options.window))
   by_time = ads.sorted_by(ad => model.order_of(:contact(ad)))

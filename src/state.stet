@@ -1,6 +1,6 @@
 // The saved events. Nothing that's worked out from them is saved, so a late event can't leave a
 // report out of date.
-part proofs/key_order
+part filtered, proofs/key_order
 
 import server/saved_state
 import server/store
@@ -45,14 +45,6 @@ pub spec fn State.has(self, event: Event) -> Bool {
     :invitation(invitation) => @has_invitation(invitation)
     :entry(id, entry) => @entries.row(id) == entry
   }
-}
-
-// Whether this person had a contact at that moment, or an invitation from someone else.
-pub spec fn State.reached_at(self, token: Token, at: Moment) -> Bool {
-  (any ad: Contact { @has_contact(ad) and ad.token == token and ad.at == at })
-    or any sent: Invitation {
-      @has_invitation(sent) and is_from_friend(sent, token) and sent.at == at
-    }
 }
 
 spec fn is_from_friend(sent: Invitation, guest: Token) -> Bool {
@@ -112,7 +104,7 @@ pub fn State.for_each_mention(self, visit: fn(Token)) {
 
 // The prover can't tell that a range has only one person's keys, so the next two test that.
 // Narrowing the walks by `under` would prove it, but makes reports about 8% slower.
-pub fn State.contacts_of(self, token: Token, period: Period) -> List<Contact> {
+fn State.contacts_of(self, token: Token, period: Period) -> List<Contact> {
   // It finds each of that person's saved contacts in the period, once, and nothing else.
   claim every contact in result {
     @has_contact(contact) and contact.token == token and period.first <= contact.at <= period.last
@@ -142,7 +134,7 @@ fn kind_named(name: Str) -> ContactKind {
 }
 
 // They come in order of time, and then of inviter.
-pub fn State.invitations_to(self, guest: Token, period: Period) -> List<Invitation> {
+fn State.invitations_to(self, guest: Token, period: Period) -> List<Invitation> {
   claim every sent in result {
     @has_invitation(sent) and sent.guest == guest and period.first <= sent.at <= period.last
   }
@@ -160,22 +152,6 @@ pub fn State.invitations_to(self, guest: Token, period: Period) -> List<Invitati
   keys.map(((_, at, inviter)) => Invitation { inviter, guest, at })
 }
 
-// When a contact, or someone else's invitation, first reached this person.
-pub fn State.first_reached(self, token: Token) -> Moment? {
-  claim @is_first_reached(token, result)
-
-  match (@first_contact_of(token)?.at, @first_invitation_to(token)?.at) {
-    (some(seen), some(invited)) => min(seen, invited)
-    (seen, invited) => seen else invited
-  }
-}
-
-pub spec fn State.is_first_reached(self, token: Token, first: Moment?) -> Bool {
-  (if first is some(moment) { @reached_at(token, moment) }) and every at: Moment {
-    if @reached_at(token, at) { first is some(moment) and moment <= at }
-  }
-}
-
 fn State.first_contact_of(self, token: Token) -> Contact? {
   claim if result is some(first) { @has_contact(first) and first.token == token }
   claim every ad: Contact {
@@ -190,23 +166,26 @@ fn State.first_contact_of(self, token: Token) -> Contact? {
   none
 }
 
-fn State.first_invitation_to(self, guest: Token) -> Invitation? {
-  claim if result is some(first) { @has_invitation(first) and is_from_friend(first, guest) }
+fn State.first_invitation_to(self, guest: Token, left_out: Set<Token>) -> Invitation? {
+  claim if result is some(first) {
+    @has_invitation(first) and is_from_friend(first, guest) and not left_out.has(first.inviter)
+  }
+
   claim every sent: Invitation {
-    if @has_invitation(sent) and is_from_friend(sent, guest) {
+    if @has_invitation(sent) and is_from_friend(sent, guest) and not left_out.has(sent.inviter) {
       result is some(first) and first.at <= sent.at
     }
   }
 
   for row in @invitations.all().under(guest) {
     invariant every sent: Invitation {
-      if @has_invitation(sent) and is_from_friend(sent, guest) {
+      if @has_invitation(sent) and is_from_friend(sent, guest) and not left_out.has(sent.inviter) {
         _rest.rows_left().has((guest, sent.at, sent.inviter))
       }
     }
 
     (_, at, inviter) = row.key()
-    if inviter != guest { return Invitation { inviter, guest, at } }
+    if inviter != guest and not left_out.has(inviter) { return Invitation { inviter, guest, at } }
   }
 
   none

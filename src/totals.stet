@@ -4,7 +4,7 @@ import ./events { Campaign, Contact, Entry, EntryId, Token }
 import ./journeys { Journey }
 import ./queries { is_in_period, Options }
 import ./reach
-import ./state { State }
+import ./state { FilteredState }
 
 // What one campaign earned. The arrays have an amount for each rule.
 pub type Earnings {
@@ -27,6 +27,7 @@ pub fn Earnings.swing(self) -> Int {
 pub type Totals {
   pub readonly entries: Int = 0,
   pub readonly unclaimed: Int = 0,
+  pub readonly left_out: Int = 0,  // These aren't among `entries`.
   pub readonly campaigns: Map<Campaign, Earnings> = Map(),
 }
   // Under every rule, the campaigns hold exactly one entry's worth for each entry that's claimed.
@@ -52,18 +53,37 @@ spec fn credit_in(campaigns: Map<Campaign, Earnings>, rule: Rule) -> Int {
   campaigns.values().sum(earnings => earnings.credit(rule))
 }
 
-spec fn is_unclaimed(state: State, entry: Entry, options: Options) -> Bool {
-  is_in_period(entry, options) and not reach.can_be_claimed(state, entry, options.window)
+spec fn is_left_out(state: FilteredState, entry: Entry, options: Options) -> Bool {
+  is_in_period(entry, options) and state.left_out.has(entry.token)
 }
 
-spec fn is_claimed_by(name: Campaign, state: State, entry: Entry, options: Options) -> Bool {
-  is_in_period(entry, options) and reach.can_claim(name, state, entry, options.window)
+spec fn is_included(state: FilteredState, entry: Entry, options: Options) -> Bool {
+  is_in_period(entry, options) and not state.left_out.has(entry.token)
 }
 
-// Each entry of the period is counted once. It's unclaimed if no contact is behind it, and
-// otherwise it's claimed by just those contacts' campaigns.
-spec fn Totals.counts(self, rows: [(EntryId, Entry)], state: State, options: Options) -> Bool {
-  @entries == rows.count(((_, entry)) => is_in_period(entry, options))
+spec fn is_unclaimed(state: FilteredState, entry: Entry, options: Options) -> Bool {
+  is_included(state, entry, options) and not reach.can_be_claimed(state, entry, options.window)
+}
+
+spec fn is_claimed_by(
+  name: Campaign,
+  state: FilteredState,
+  entry: Entry,
+  options: Options,
+) -> Bool {
+  is_included(state, entry, options) and reach.can_claim(name, state, entry, options.window)
+}
+
+// Each entry of the period is counted once. Unless its token is left out, it's unclaimed if no
+// contact is behind it, and otherwise it's claimed by just those contacts' campaigns.
+spec fn Totals.counts(
+  self,
+  rows: [(EntryId, Entry)],
+  state: FilteredState,
+  options: Options,
+) -> Bool {
+  @entries == rows.count(((_, entry)) => is_included(state, entry, options))
+    and @left_out == rows.count(((_, entry)) => is_left_out(state, entry, options))
     and @unclaimed == rows.count(((_, entry)) => is_unclaimed(state, entry, options))
     and every name: Campaign {
       claims_of(@campaigns, name)
@@ -71,13 +91,13 @@ spec fn Totals.counts(self, rows: [(EntryId, Entry)], state: State, options: Opt
     }
 }
 
-pub fn add_up(state: State, options: Options) -> Totals {
-  claim result.counts(state.entries.entries(), state, options)
+pub fn add_up(state: FilteredState, options: Options) -> Totals {
+  claim result.counts(state.saved.entries.entries(), state, options)
 
-  spec rows = state.entries.entries()
+  spec rows = state.saved.entries.entries()
   spec var done = 0
   var totals = Totals {}
-  for row in state.entries.all() {
+  for row in state.saved.entries.all() {
     invariant every i in 0..rows.size { _rest.rows_left().has(rows[i].0) == (i >= done) }
     invariant totals.counts(rows[..done], state, options)
 
@@ -87,7 +107,8 @@ pub fn add_up(state: State, options: Options) -> Totals {
     prove row.key() == rows[done].0
     prove entry == rows[done].1
     spec done += 1
-    if options.covers(entry) {
+    if not options.covers(entry) { continue }
+    if state.keeps(entry.token) {
       journey = journeys.assemble(state, entry, options.window)
       prove every name: Campaign {
         (journey.is_claimed() and is_in_journey(name, journey))
@@ -95,6 +116,8 @@ pub fn add_up(state: State, options: Options) -> Totals {
       }
 
       totals.add(journey, options.half_life)
+    } else {
+      totals.left_out += 1
     }
   }
 
@@ -107,7 +130,7 @@ spec fn is_in_journey(name: Campaign, journey: Journey) -> Bool {
 }
 
 fn Totals.add(edit self, journey: Journey, half_life: HalfLife) {
-  claim @entries == old @entries + 1
+  claim @entries == old @entries + 1 and @left_out == old @left_out
   claim @unclaimed == old @unclaimed + (if journey.is_claimed() { 0 } else { 1 })
   claim every name: Campaign {
     claims_of(@campaigns, name)

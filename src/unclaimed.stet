@@ -3,7 +3,7 @@ import ./events { Entry, EntryId, Period, Token }
 import ./journeys { Window }
 import ./queries { is_in_period, Options }
 import ./reach
-import ./state { State }
+import ./state { FilteredState }
 
 // An entry gets the first reason that applies.
 pub table Reason | code: Str {
@@ -19,19 +19,20 @@ pub data Unclaimed { id: EntryId, entry: Entry, reason: Reason }
 pub data Page { entries: List<Unclaimed>, next_after: EntryId? }
 
 // Whether the entry belongs on this page or a later one.
-spec fn is_wanted(state: State, options: Options, id: EntryId) -> Bool {
-  state.entries.row(id) is some(entry)
+spec fn is_wanted(state: FilteredState, options: Options, id: EntryId) -> Bool {
+  state.saved.entries.row(id) is some(entry)
     and is_in_period(entry, options)
+    and not state.left_out.has(entry.token)
     and not reach.can_be_claimed(state, entry, options.window)
     and (if options.after is some(previous) { previous < id })
 }
 
-pub fn find(state: State, options: Options, page_size: Int) -> Page {
+pub fn find(state: FilteredState, options: Options, page_size: Int) -> Page {
   require page_size > 0
 
   // It lists only unclaimed entries, in order of their ids, so none twice.
   claim every found in result.entries {
-    is_wanted(state, options, found.id) and state.entries.row(found.id) == found.entry
+    is_wanted(state, options, found.id) and state.saved.entries.row(found.id) == found.entry
   }
 
   claim every i in 1..result.entries.size { result.entries[i - 1].id < result.entries[i].id }
@@ -55,10 +56,10 @@ pub fn find(state: State, options: Options, page_size: Int) -> Page {
 
   var entries = List<Unclaimed>()
   var first_reached = Map<Token, Moment?>()  // so that a bot's history is read only once
-  all = state.entries.all()
+  all = state.saved.entries.all()
   for row in if options.after is some(id) { all.after(id) } else { all } {
     invariant every found in entries {
-      is_wanted(state, options, found.id) and state.entries.row(found.id) == found.entry
+      is_wanted(state, options, found.id) and state.saved.entries.row(found.id) == found.entry
     }
 
     invariant every i in 1..entries.size { entries[i - 1].id < entries[i].id }
@@ -77,9 +78,8 @@ pub fn find(state: State, options: Options, page_size: Int) -> Page {
     invariant every token, first in first_reached { state.is_first_reached(token, first) }
 
     entry = row.value()
-    if not options.covers(entry) or journeys.assemble(state, entry, options.window).is_claimed() {
-      continue
-    }
+    if not options.covers(entry) or not state.keeps(entry.token) { continue }
+    if journeys.assemble(state, entry, options.window).is_claimed() { continue }
 
     if entries.size == page_size {
       return Page { next_after: entries[page_size - 1].id, entries }
@@ -93,7 +93,7 @@ pub fn find(state: State, options: Options, page_size: Int) -> Page {
   Page { entries, next_after: none }
 }
 
-spec fn fits(reason: Reason, state: State, entry: Entry, window: Duration) -> Bool {
+spec fn fits(reason: Reason, state: FilteredState, entry: Entry, window: Duration) -> Bool {
   reason is :no_contact or any at: Moment {
     state.reached_at(entry.token, at) and reason == reason_by_age(entry.at - at, window)
   }
@@ -103,13 +103,23 @@ spec fn reason_by_age(age: Duration, window: Duration) -> Reason {
   if age < 0s { :too_late } else if age > window { :too_old } else { :word_of_mouth }
 }
 
-spec fn is_first_to_fit(reason: Reason, state: State, entry: Entry, window: Duration) -> Bool {
+spec fn is_first_to_fit(
+  reason: Reason,
+  state: FilteredState,
+  entry: Entry,
+  window: Duration,
+) -> Bool {
   fits(reason, state, entry, window) and every other: Reason {
     if fits(other, state, entry, window) { Int(reason) <= Int(other) }
   }
 }
 
-fn reason_for(state: State, entry: Entry, window: Window, first_reached: Moment?) -> Reason {
+fn reason_for(
+  state: FilteredState,
+  entry: Entry,
+  window: Window,
+  first_reached: Moment?,
+) -> Reason {
   proved require state.is_first_reached(entry.token, first_reached)
   claim is_first_to_fit(result, state, entry, window)
 
@@ -119,7 +129,7 @@ fn reason_for(state: State, entry: Entry, window: Window, first_reached: Moment?
   if first < lookback.first { :too_old } else { :too_late }
 }
 
-fn was_reached(state: State, token: Token, period: Period) -> Bool {
+fn was_reached(state: FilteredState, token: Token, period: Period) -> Bool {
   claim result == any at: Moment {
     state.reached_at(token, at) and period.first <= at <= period.last
   }

@@ -3,19 +3,19 @@ part of journeys
 
 // ## It finds no others
 
-spec fn is_behind_entry(leg: Leg, state: State, entry: Entry, window: Duration) -> Bool {
+spec fn is_behind_entry(leg: Leg, state: FilteredState, entry: Entry, window: Duration) -> Bool {
   every step in leg.steps {
     step is :contact(contact) and reach.is_behind(state, entry, window, contact)
   }
 }
 
 // A leg's position is at least the number of invitations between it and the entrant.
-spec fn leads_to_entry(link: Link, state: State, entry: Entry) -> Bool {
+spec fn leads_to_entry(link: Link, state: FilteredState, entry: Entry) -> Bool {
   sent = link.invitation
   state.has_invitation(sent) and reach.leads_to(state, entry, sent.guest, sent.at, link.guest_leg)
 }
 
-proof fn chain_grows(link: Link, state: State, entry: Entry, hops: Size) {
+proof fn chain_grows(link: Link, state: FilteredState, entry: Entry, hops: Size) {
   require leads_to_entry(link, state, entry), link.guest_leg < hops
   claim every at: Moment {
     if at <= link.invitation.at {
@@ -27,7 +27,7 @@ proof fn chain_grows(link: Link, state: State, entry: Entry, hops: Size) {
 }
 
 proof fn allow_more_hops(
-  state: State,
+  state: FilteredState,
   entry: Entry,
   token: Token,
   at: Moment,
@@ -60,7 +60,7 @@ spec fn is_covered(covered_until: Map<Token, Moment>, token: Token, at: Moment) 
 
 // Each contact from a time that's covered is in a leg.
 spec fn misses_no_contact(
-  state: State,
+  state: FilteredState,
   start: Moment,
   covered_until: Map<Token, Moment>,
   legs: [Leg],
@@ -74,7 +74,7 @@ spec fn misses_no_contact(
 
 // If a guest is covered at the time of an invitation, so is its inviter, unless it's still waiting.
 spec fn misses_no_invitation(
-  state: State,
+  state: FilteredState,
   start: Moment,
   covered_until: Map<Token, Moment>,
   waiting: [Link],
@@ -91,7 +91,7 @@ spec fn misses_no_invitation(
 
 // So once nothing is waiting, every chain is covered back to its start.
 proof fn chain_is_covered(
-  state: State,
+  state: FilteredState,
   entry: Entry,
   start: Moment,
   covered_until: Map<Token, Moment>,
@@ -119,7 +119,7 @@ proof fn chain_is_covered(
 }
 
 proof fn search_is_complete(
-  state: State,
+  state: FilteredState,
   entry: Entry,
   window: Duration,
   covered_until: Map<Token, Moment>,
