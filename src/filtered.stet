@@ -2,12 +2,82 @@
 // contacts and invitations through this.
 part of state
 
-pub type FilteredState { pub readonly saved: read State, pub readonly left_out: Set<Token> }
+pub type FilteredState {
+  pub readonly saved: read State,
+  pub readonly left_out: Set<Token>,
+
+  // These guests have too many invitations from left-out tokens to read again for each entry. So
+  // each has a list of when their other invitations came, and a lookup reads only those moments.
+  flooded: Map<Token, List<Moment>>,
+}
+  claim every guest, times in @flooded { @saved.is_invited_only_at(times, guest, @left_out) }
+
+spec fn State.is_invited_only_at(
+  self,
+  times: [Moment],
+  guest: Token,
+  left_out: Set<Token>,
+) -> Bool {
+  is_in_order(times) and every sent: Invitation {
+    if @has_invitation(sent) and sent.guest == guest and not left_out.has(sent.inviter) {
+      times.has(sent.at)
+    }
+  }
+}
+
+spec fn is_in_order(times: [Moment]) -> Bool {
+  every j in 0..times.size {
+    every i in 0..j { times[i] <= times[j] }
+  }
+}
 
 pub fn State.without(self, left_out: Set<Token>) -> FilteredState {
   claim identical(result.saved, self) and identical(result.left_out, left_out)
 
-  FilteredState { saved: self, left_out }
+  var flooded = Map<Token, List<Moment>>()
+  for guest in @guests_flooded_by(left_out) { flooded[guest] = @times_invited(guest, left_out) }
+  FilteredState { saved: self, left_out, flooded }
+}
+
+// Fewer invitations than this are cheap to skip. It only affects speed.
+const flood_size = 16
+
+fn State.guests_flooded_by(self, left_out: Set<Token>) -> Set<Token> {
+  if left_out.is_empty() { return Set() }
+  var flooded = Set<Token>(), previous: Token? = none, count = 0
+  for row in @invitations.all() {
+    (guest, _, inviter) = row.key()
+    if not left_out.has(inviter) or left_out.has(guest) { continue }
+    count = if guest == previous { count + 1 } else { 1 }
+    if count == flood_size { flooded.add(guest) }
+    previous = guest
+  }
+
+  flooded
+}
+
+fn State.times_invited(self, guest: Token, left_out: Set<Token>) -> List<Moment> {
+  claim @is_invited_only_at(result, guest, left_out)
+
+  var times = List<Moment>()
+  for row in @invitations.all().under(guest) {
+    invariant every sent: Invitation {
+      if @has_invitation(sent) and sent.guest == guest and not left_out.has(sent.inviter) {
+        times.has(sent.at) or _rest.rows_left().has((guest, sent.at, sent.inviter))
+      }
+    }
+
+    invariant every time in times {
+      every key: InvitationKey {
+        if _rest.rows_left().has(key) and key.0 == guest { time <= key.1 }
+      }
+    }
+
+    (_, at, inviter) = row.key()
+    if not left_out.has(inviter) and times.last() != at { times.push(at) }
+  }
+
+  times
 }
 
 pub fn FilteredState.keeps(self, token: Token) -> Bool { not @left_out.has(token) }
@@ -58,9 +128,41 @@ pub fn FilteredState.invitations_to(self, guest: Token, period: Period) -> List<
   }
 
   if not @keeps(guest) { return [] }
-  var found = @saved.invitations_to(guest, period)
+  var found = match @flooded.get(guest) {
+    none => @saved.invitations_to(guest, period)
+    some(times) => @saved.invitations_at(guest, times_in(period, times))
+  }
+
   found.retain(sent => @keeps(sent.inviter))
   found
+}
+
+fn State.invitations_at(self, guest: Token, times: [Moment]) -> List<Invitation> {
+  claim every sent: Invitation {
+    result.has(sent) == (@has_invitation(sent) and sent.guest == guest and times.has(sent.at))
+  }
+
+  var found = List<Invitation>()
+  for done, at in times {
+    invariant every sent: Invitation {
+      found.has(sent)
+        == (@has_invitation(sent) and sent.guest == guest and times[..done].has(sent.at))
+    }
+
+    found.append(@invitations_to(guest, Period { first: at, last: at }))
+  }
+
+  found
+}
+
+fn times_in(period: Period, times: [Moment]) -> [Moment] {
+  proved require is_in_order(times)
+  claim every at: Moment {
+    result.has(at) == (times.has(at) and period.first <= at <= period.last)
+  }
+
+  later = times[times.partition_point(at => at < period.first)..]
+  later[..later.partition_point(at => at <= period.last)]
 }
 
 // When a contact, or someone else's invitation, first reached this person.

@@ -45,5 +45,12 @@ for query in COMPARE 'RANK recency'; do
   diff <(ask "$query" | grep ^total) - <<< 'total entries=6000 unclaimed=6000 credit=0'
 done
 
+# That still holds if a token that's left out has sent the bots many invitations.
+exec 3<> "/dev/tcp/127.0.0.1/$PORT"
+echo 'AUTH sender sender-key-0123456789' >&3
+printf 'INVITE pest %s\n' bot{11..16}\ 2027-01-10T00:00:{10..59}Z >&3
+[ "$(head -n 301 <&3 | grep -cx OK)" = 301 ]
+diff <(ask 'RANK last without=pest') - <<< 'total entries=6000 unclaimed=6000 credit=0 left-out=0'
+
 kill "$pid"
 wait "$pid"
