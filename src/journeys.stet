@@ -78,6 +78,15 @@ spec fn repeats_no_contact(leg: Leg) -> Bool {
   }
 }
 
+spec fn names_none_of(tokens: Set<Token>, leg: Leg) -> Bool {
+  every step in leg.steps {
+    match step {
+      :contact(contact) => not tokens.has(contact.token)
+      :invitation(sent, _) => not tokens.has(sent.inviter) and not tokens.has(sent.guest)
+    }
+  }
+}
+
 spec fn are_disjoint(legs: [Leg]) -> Bool {
   every j in 0..legs.size {
     every i in 0..j {
@@ -109,6 +118,9 @@ pub fn assemble(state: FilteredState, entry: Entry, window: Window) -> Journey {
 
   claim result.is_claimed() == reach.can_be_claimed(state, entry, window)
 
+  // No credit can go to a left-out token's contacts, or through its invitations.
+  claim every leg in result.legs { names_none_of(state.left_out, leg) }
+
   lookback = Period { first: entry.at - window, last: entry.at }
   var legs: List<Leg> = [read_leg(state, entry.token, lookback)]
   var covered_until = Map.of_pairs([(entry.token, entry.at)])
@@ -130,6 +142,7 @@ pub fn assemble(state: FilteredState, entry: Entry, window: Window) -> Journey {
     invariant every _, until in covered_until { lookback.first <= until }
     invariant every other in waiting { lookback.first <= other.invitation.at }
     invariant every i in 0..followed.size { followed[i].guest_leg <= i }
+    invariant every other in followed { state.has_invitation(other.invitation) }
 
     // All that's been found leads to the entry, and nothing from a covered time has been missed.
     invariant every leg in legs { is_behind_entry(leg, state, entry, window) }
@@ -204,7 +217,7 @@ fn add_invitations(edit legs: List<Leg>, followed: [Link]) {
   proved require every leg in legs { owns_its_contacts(leg) and repeats_no_contact(leg) }
   claim cover_the_same(legs, old legs) and lead_onward(legs)
   claim every leg in legs { owns_its_contacts(leg) and repeats_no_contact(leg) }
-  claim have_the_same_contacts(legs, old legs)
+  claim have_the_same_contacts(legs, old legs) and gain_only(followed, legs, old legs)
   claim (legs[0].steps.size > 0) == any leg in old legs { leg.steps.size > 0 }
 
   for i, link in reverse followed {
@@ -225,6 +238,15 @@ spec fn cover_the_same(a: [Leg], b: [Leg]) -> Bool {
 spec fn have_the_same_contacts(a: [Leg], b: [Leg]) -> Bool {
   a.size == b.size and every i in 0..a.size {
     every ad: Contact { a[i].has(ad) == b[i].has(ad) }
+  }
+}
+
+spec fn gain_only(links: [Link], after: [Leg], before: [Leg]) -> Bool {
+  after.size == before.size and every i in 0..after.size {
+    every step in after[i].steps {
+      before[i].steps.has(step)
+        or (step is :invitation(sent, _) and any link in links { link.invitation == sent })
+    }
   }
 }
 

@@ -94,6 +94,10 @@ spec fn Totals.counts(
 pub fn add_up(state: FilteredState, options: Options) -> Totals {
   claim result.counts(state.saved.entries.entries(), state, options)
 
+  // Whoever is left out, no entry of the period is lost or counted twice.
+  claim result.entries + result.left_out
+    == state.saved.entries.entries().count(((_, entry)) => is_in_period(entry, options))
+
   spec rows = state.saved.entries.entries()
   spec var done = 0
   var totals = Totals {}
