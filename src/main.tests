@@ -1,8 +1,9 @@
 // These tests run the real main on a simulated network, disk and clock.
+import shlex
 import tasks
 import server/scenarios {
-  checkpoint, close, count_writes_containing, power_loss, send_sigterm, set_disk_fault, start, wait,
-  write_bytes, write_bytes_until,
+  checkpoint, close, count_writes_containing, power_loss, send_sigterm, set_disk_fault, start,
+  start_command, wait, write_bytes, write_bytes_until,
 }
 
 with scenarios
@@ -409,4 +410,43 @@ test "another chain takes the place of one that's left out" {
       enter dee e4 2027-01-09T00:00:00Z unclaimed=0
       """
   })
+}
+
+// Tries to start the server with this setting for one role, in which `keys` are listed. Either they
+// all sign in, or it exits with 2 before it listens, and names the variable but no key.
+fn starts_with_keys(role: Str, setting: Str, keys: [Text]) -> Bool {
+  variable = "{role.upper_ascii()}_KEYS"
+  var has_started = false
+  scenarios.run(
+    main,
+    autostart: false,
+    settings: ["SENDER_KEYS=site:{sender_key}", "PLANNER_KEYS=pat:{planner_key}"],
+    () => {
+      server = start_command("{variable}={shlex.quote(setting)} --listen 127.0.0.1:8090")
+      has_started = server.wait_for_exit(2s) is none
+      expect server.stdout().contains("listening") == has_started
+      if not has_started {
+        expect server.exit_code() == 2 and server.stderr().contains(variable)
+      }
+
+      for key in keys {
+        expect not server.stderr().contains(key)
+        if has_started {
+          expect exchange("client", "{role} {key}", "HELLO") == "ERR unknown-command"
+        }
+      }
+    },
+  )
+
+  has_started
+}
+
+test "the server won't start with a key of 15 bytes" {
+  role = each("planner", "sender")
+  (long, short) = (Text("0123456789abcdef"), Text("fedcba987654321"))
+  expect not starts_with_keys(role, "pat:{long},sam:{short}", [long, short])
+}
+
+test "the server starts with a key of 16 bytes" {
+  expect starts_with_keys(each("planner", "sender"), "pat:0123456789abcdef", ["0123456789abcdef"])
 }
