@@ -1,4 +1,5 @@
 // These tests run the real main on a simulated network, disk and clock.
+import random
 import shlex
 import tasks
 import server/scenarios {
@@ -449,4 +450,21 @@ test "the server won't start with a key of 15 bytes" {
 
 test "the server starts with a key of 16 bytes" {
   expect starts_with_keys(each("planner", "sender"), "pat:0123456789abcdef", ["0123456789abcdef"])
+}
+
+test "the server starts just when each key has 16 bytes, however the keys are written" (seed: u64) {
+  var rng = random.new(seed)
+  keys = List.filled_by(1 + rng.below(3), number => {
+    size = [2, 14, 15, 16, 16, 17, 32, 64][rng.below(8)]
+    var key = "~{number}"
+    while key.size < size { key.add(["x", "x", ":", "é"][rng.below(4)]) }
+    key
+  })
+
+  name = "n".repeat(1 + rng.below(20))
+  pairs = keys.map(key => "{name}:{key}").join(",")
+  object = "\{" + keys.map(key => "\"{key}\": \"{name}\"").join(", ") + "}"
+  setting = [pairs, pairs, object, " " + object.replace("x", `\u0078`)][rng.below(4)]
+  role = ["planner", "sender"][rng.below(2)]
+  expect starts_with_keys(role, setting, keys) == keys.all(key => key.size >= 16)
 }
