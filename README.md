@@ -50,8 +50,9 @@ total entries=3 unclaimed=1 credit=2000000
 ```
 
 `SENDER_KEYS` and `PLANNER_KEYS` hold `name:key` pairs, separated by commas. Make each key from 16
-random bytes, with no spaces, as above. Events are saved in the folder that `DATA` names, or in
-./data. Use one folder for each game.
+random bytes, with no spaces, as above. If any key is under 16 bytes, the server exits with status 2
+before it listens. Events are saved in the folder that `DATA` names, or in ./data. Use one folder
+for each game.
 
 ## How credit is shared
 An entry is worth **1,000,000**. A *contact* is a view or a click. An entry's *steps* are the
@@ -175,8 +176,8 @@ and reports rest on that. Each write is also checked for altering or removing an
   Senders are still served meanwhile.
 - A report holds all of one entry's steps at once. With short names that's about 250 bytes each, or
   500 for `EXPLAIN`. `STET_MEMORY` sets the server's limit, as in `STET_MEMORY=2G`.
-- Wrong keys are limited only if they're under 16 bytes and come from a public address. So on a private
-  network or through a tunnel, a short key can be guessed at full speed.
+- Wrong keys are limited only if they're under 16 bytes and come from a public address. So a key that
+  isn't random can be guessed at full speed.
 - Connections aren't encrypted, so use a private network or a tunnel. Senders are trusted to tell
   the truth, and have no quotas. From `conflict`, one can learn that an entry id is taken, and test a
   guess at its token and time.
