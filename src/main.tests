@@ -468,3 +468,15 @@ test "the server starts just when each key has 16 bytes, however the keys are wr
   role = ["planner", "sender"][rng.below(2)]
   expect starts_with_keys(role, setting, keys) == keys.all(key => key.size >= 16)
 }
+
+test "a time in a leap second is refused, so a later contact can't earn from its entry" {
+  with_server(() => {
+    expect send("ENTER l e3 2016-12-31T23:59:60.500Z") == "ERR bad-time"
+    expect send("VIEW l x 2017-01-01T00:59:60+01:00") == "ERR bad-time"
+    expect ask("COMPARE from=2016-12-31T23:59:60Z") == "ERR bad-time"
+
+    expect send("ENTER l e3 2016-12-31T23:59:59.999999999Z") == "OK"
+    expect send("VIEW l late 2017-01-01T00:00:00.200Z") == "OK"
+    expect ask("EXPLAIN e3") == "OK 1\nenter l e3 2016-12-31T23:59:59.999999Z unclaimed=1000000"
+  })
+}
