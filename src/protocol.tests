@@ -25,6 +25,52 @@ test "a time is cut to the microsecond, and a leap second is read as the next se
   expect parse_time("2016-12-31T23:59:60.5Z") == parse_time("2017-01-01T00:00:00.5Z")
 }
 
+// What the parser makes of a time at the end of this request.
+fn time_after(start: Str, written: Str) -> Moment? {
+  if start.ends_with("=") {
+    options = parse_query(start + written).options
+    return options.from else options.before
+  }
+
+  match parse_event("{start} {written}") {
+    :contact(contact) => contact.at
+    :invitation(invitation) => invitation.at
+    :entry(_, entry) => entry.at
+  }
+}
+
+test "wherever a time is given, it reads back as it was written, or is refused" {
+  start = each(
+    "VIEW a b",
+    "CLICK a b",
+    "INVITE a b",
+    "ENTER a b",
+    "COMPARE from=",
+    "RANK last before=",
+    "UNCLAIMED from=",
+  )
+
+  // All but the last of these minutes may have a leap second.
+  (minute, zone, offset) = each(
+    ("2016-12-31T23:59", "Z", 0m),
+    ("2015-06-30t23:59", "z", 0m),
+    ("2017-01-01T05:29", "+05:30", 330m),
+    ("1960-12-31T17:59", "-0600", -6h),
+    ("2027-01-05T12:00", "+01", 1h),
+  )
+  for second in 0..=61 {
+    for fraction in ["", ".6", ".601", ".999999"] {
+      local = "{minute}:{second.zero_pad(2)}{fraction}"
+      if second < 60 {
+        expect time_after(start, local + zone).map(at => "{time.Timestamp.of(at + offset)}")
+          == "{local.upper_ascii()}Z"
+      } else {
+        expect time_after(start, local + zone) fails :bad_time
+      }
+    }
+  }
+}
+
 expect parse_event("EXPLAIN e1") fails :forbidden
 expect parse_query("BUSIEST window=1d") fails :bad_option
 expect parse_query("BUSIEST 10") fails :bad_option
