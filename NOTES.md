@@ -19,8 +19,8 @@ SPEC.md is silent on these. Each says what the program does today.
 - **May a circle of invitations change which campaign is paid?** It may, if one of them opens a new
   chain, though the entry is worth no more. Ignoring all of a circle's invitations would lose real chains.
 - **Do times need to be finer than a microsecond?** Further digits are dropped, so a contact that's
-  after its entry, but in the same microsecond, earns. So can one just after an entry in a leap second,
-  which is read as the next second. Such times could be refused, or saved in a new layout.
+  after its entry, but in the same microsecond, earns.
+  Such times could be refused, or saved in a new layout.
 - **Should each sender have entry ids of its own?** They share them, so two senders can report one
   entry. But one can also take an id that another needs, or learn from `conflict` that it's taken.
 
@@ -42,6 +42,8 @@ SPEC.md is silent on these. Each says what the program does today.
   that's exactly a window old.
 - Times are the senders', kept to the microsecond. The server's clock isn't consulted, so a time in
   the future is accepted.
+- An event that's already saved with a time in a leap second stays as it was saved, in the next second.
+  Sending it again gets `bad-time`.
 - Two events with the same words and time are one event, even from different senders.
 - Names are case-sensitive, and a campaign exists as soon as an event names it.
 - At one moment, invitations come before views, and views before clicks. Then steps go by name.

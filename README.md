@@ -77,7 +77,9 @@ entrant, and then it counts like any other.
 A request is a line of words. The first is `AUTH sender KEY` or `AUTH planner KEY`. A client may send
 many lines without waiting, as long as it also reads the replies, which come in order.
 
-Tokens, campaigns and entry ids are 1 to 128 ASCII letters, digits or `-_.:+/=`. Times are RFC 3339.
+Tokens, campaigns and entry ids are 1 to 128 ASCII letters, digits or `-_.:+/=`. Times are RFC 3339,
+but one whose seconds are 60 is refused. They're kept to the microsecond. Further digits are dropped, so
+times that differ only in those are one moment.
 
 **Senders** get `OK` once an event is on disk. Events may come in any order, and it's always safe to
 send one again.

@@ -130,4 +130,10 @@ fn parse_token(word: Str) -> Token { Token.of(word) else fail Rejection.bad_name
 fn parse_campaign(word: Str) -> Campaign { Campaign.of(word) else fail Rejection.bad_name }
 fn parse_id(word: Str) -> EntryId { EntryId.of(word) else fail Rejection.bad_name }
 fn parse_rule(word: Str) -> Rule { Rule.from_name(word) else fail Rejection.bad_rule }
-fn parse_time(word: Str) -> Moment { time.parse(word) else fail Rejection.bad_time }
+
+// The library reads a leap second as the next second, which would put it after some later times.
+fn parse_time(word: Str) -> Moment {
+  seconds_at = "YYYY-MM-DDThh:mm:".size
+  if word.slice(seconds_at, seconds_at + 2) is some("60") { fail Rejection.bad_time }
+  time.parse(word) else fail Rejection.bad_time
+}

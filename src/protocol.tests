@@ -20,9 +20,8 @@ test "each event's words go in the right fields" {
     == :entry("e1", Entry { token: "ann", at })
 }
 
-test "a time is cut to the microsecond, and a leap second is read as the next second" {
+test "a time is cut to the microsecond" {
   expect parse_time("2027-01-01T00:00:00.000001999Z") == parse_time("2027-01-01T00:00:00.000001Z")
-  expect parse_time("2016-12-31T23:59:60.5Z") == parse_time("2017-01-01T00:00:00.5Z")
 }
 
 // What the parser makes of a time at the end of this request.
