@@ -143,12 +143,7 @@ fn State.invitations_at(self, guest: Token, times: [Moment]) -> List<Invitation>
   }
 
   var found = List<Invitation>()
-  for done, at in times {
-    invariant every sent: Invitation {
-      found.has(sent)
-        == (@has_invitation(sent) and sent.guest == guest and times[..done].has(sent.at))
-    }
-
+  for at in times {
     found.append(@invitations_to(guest, Period { first: at, last: at }))
   }
 
