@@ -97,6 +97,8 @@ send one again.
 | `EXPLAIN entry-id` | The entry's steps, and what each earns under each rule. |
 | `BUSIEST` | The ten tokens that are named in the most saved events, as `token NAME events=N`. The most come first, and ties go by the names' bytes. An invitation counts once for each different token in it. It takes no options. |
 
+The other four reports take these:
+
 | Option | Meaning | For |
 |-|-|-|
 | `window=30d` | The lookback window, in `s`, `m`, `h` or `d`. This is the default. | all |
@@ -123,7 +125,8 @@ visitors share makes the reports time out, find it with `BUSIEST`, and ask for `
 | `failed` | The report met a bug in the server, whose log says where. |
 
 ## What's proved, and what isn't
-**Proved,** for any saved events and any options:
+**Proved,** for any saved events and any options. Where tokens are left out, the contacts, invitations
+and entries here are those that name none of them.
 - Under every rule, a claimed entry's shares add up to exactly one entry's worth, and none is
   negative. An unclaimed entry has no shares.
 - No share goes to a contact that's after the entry or before its window, however many invitations
@@ -136,6 +139,9 @@ visitors share makes the reports time out, find it with `BUSIEST`, and ask for `
 - The totals behind `RANK` and `COMPARE` count each entry of the period once, and count as unclaimed
   just those with no contact behind them. Under each rule, the campaigns' credit is exactly one entry's
   worth for each of the rest.
+- No step of an entry names a left-out token, so no share goes to its contacts or through its
+  invitations. `left-out` is just the number of those tokens' entries in the period, and with `entries`
+  it makes up all of the period's.
 - A campaign `claims` just the entries that one of its contacts is behind, and its credit is never more
   than they're worth.
 - A page of `UNCLAIMED` holds the period's next unclaimed entries in order, with none skipped or
@@ -156,26 +162,31 @@ and reports rest on that. Each write is also checked for altering or removing an
 **Only tested:**
 - Against a slow model, with varied entries, windows, half-lives and periods: which invitations are
   steps, which contact `last` pays, how `recency` splits, and how ties are settled. Also every line of
-  the four reports, with each campaign's exact credit, `invited`, `moved`, `swing`, places and
+  the five reports, with each campaign's exact credit, `invited`, `moved`, `swing`, places and
   percentages. That covers an entry's worth being 1,000,000, and a report's using the rule and
   options that were asked for.
+- That each line of a report with `without` is what it would be if those tokens' events had never been
+  sent, apart from `left-out`.
 - That repeats and the order of arrival change no report, and that an invitation which only closes a
   circle changes no share.
-- Parsing, and that each role's keys come from its own variable.
+- Parsing, including that a leap second is refused.
+- That each role's keys come from its own variable, and that a short one stops the server from starting.
 - That an event which got `OK` is saved, and survives crashes and disk faults.
 - That the replies to a sender or a stranger don't depend on what's saved, apart from `conflict`, and
   that no key is logged or saved.
-- That a bot's events outside the window don't hold up a report.
+- That a bot's events outside the window don't hold up a report, and nor do a left-out token's.
 - `busy`, `timed-out`, `out-of-memory` and `failed`, and that reports run again afterward.
   slow/overload.sh tries the real two-minute limit on the built server. It takes four minutes, so
   `stet test` doesn't run it. `busy` for too many wrong keys has no test.
 
 ## Limits
 - On one core, two million events took 11 s to collect and 85 MB to hold, and `COMPARE` took 1.6 s.
-  Every event stays in memory, and none is ever deleted.
+  `BUSIEST` takes about as long. Every event stays in memory, and none is ever deleted.
 - A report traces each entry afresh, so its time goes by all of its entries' steps together.
   `COMPARE` took 11 s on a circle of 4,000 bots who all entered, and would time out at about 13,000.
   Senders are still served meanwhile.
+- With `without`, a report first reads through the invitations, at about 0.2 s a million. Its list has
+  to fit in the line's 1,024 bytes, so it can't name each of thousands of bots.
 - A report holds all of one entry's steps at once. With short names that's about 250 bytes each, or
   500 for `EXPLAIN`. `STET_MEMORY` sets the server's limit, as in `STET_MEMORY=2G`.
 - Wrong keys are limited only if they're under 16 bytes and come from a public address. So a key that
