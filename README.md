@@ -166,7 +166,7 @@ and reports rest on that. Each write is also checked for altering or removing an
   percentages. That covers an entry's worth being 1,000,000, and a report's using the rule and
   options that were asked for.
 - That each line of a report with `without` is what it would be if those tokens' events had never been
-  sent, apart from `left-out`.
+  sent, apart from `left-out`. That covers its leaving out just the tokens that the request lists.
 - That repeats and the order of arrival change no report, and that an invitation which only closes a
   circle changes no share.
 - Parsing, including that a leap second is refused.
