@@ -16,9 +16,21 @@ None.
 7. Only senders can add events, and only planners can read reports.
 8. A token that's left out has no effect on a report, apart from the count in `left-out`. No credit goes
    to its contacts or through its invitations.
+9. A view that's older than the view window earns nothing, however many invitations away it is. With
+   `prefer=clicks`, nor does any view of an entry that has a click behind it.
+10. Discounting views loses no credit unnoticed. A claimed entry is still shared in full, only
+    `view-window` can make an entry unclaimed, and the changes in `VIEWS` add up to minus one entry's
+    worth for each dropped entry.
 
 ## Other rules
-- A click counts the same as a view.
+- A click counts the same as a view, unless the request discounts views.
+- A view's age is measured at the entry, even if a friend saw it. One that's exactly a view window old
+  counts.
+- A view that's too old or set aside for one entry may still earn from another.
+- A click that couldn't earn from an entry, such as a left-out token's, sets none of its views aside.
+- `view-weight` is written in digits alone, with no sign or `%`.
+- An invitation keeps its full weight under `view-weight`, even if only views are behind it.
+- Both of the rankings in `VIEWS` come from the same saved events, even while senders add more.
 - Word of mouth isn't a claimant. An invitation that leads back to no ad is passed over, and the entry's
   other steps share all of its credit. So every rule leaves the same entries unclaimed.
 - An invited entrant's first contact is the earliest ad anywhere behind the entry, even a friend's.
