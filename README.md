@@ -103,6 +103,7 @@ The other four reports take these:
 |-|-|-|
 | `window=30d` | The lookback window, in `s`, `m`, `h` or `d`. This is the default. | all |
 | `half-life=7d` | The half-life for `recency`. This is the default. | all but `UNCLAIMED` |
+| `view-weight=100` | A whole percentage from 1 to 100. `recency` multiplies each view's weight by it, whoever saw the view. This is the default. | all but `UNCLAIMED` |
 | `from=TIME`, `before=TIME` | Only the entries that were made in that period. | all but `EXPLAIN` |
 | `without=TOKEN,TOKEN,…` | Leaves those tokens out of this one request. | all |
 

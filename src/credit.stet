@@ -11,9 +11,17 @@ pub type Rule = first | last | recency
 // Under the recency rule, a step weighs half as much as one that's this much newer.
 pub type HalfLife = Duration where it > 0s
 
+// Under the recency rule, a view has this percentage of the weight that another step would.
+pub type ViewWeight = Int where 1 <= it <= 100
+
 pub data Share { contact: Contact, amount: Int }
 
-pub fn divide(journey: Journey, rule: Rule, half_life: HalfLife) -> List<Share> {
+pub fn divide(
+  journey: Journey,
+  rule: Rule,
+  half_life: HalfLife,
+  view_weight: ViewWeight,
+) -> List<Share> {
   // The shares add up to exactly one entry's worth, unless no campaign can claim any.
   claim if journey.is_claimed() { total(result) == entry_worth } else { result.is_empty() }
 
@@ -33,7 +41,7 @@ pub fn divide(journey: Journey, rule: Rule, half_life: HalfLife) -> List<Share> 
   match rule {
     :first => [Share { contact: first_contact(journey), amount: entry_worth }]
     :last => [Share { contact: last_contact(journey), amount: entry_worth }]
-    :recency => divide_by_recency(journey, half_life)
+    :recency => divide_by_recency(journey, half_life, view_weight)
   }
 }
 
@@ -78,7 +86,11 @@ fn last_contact(journey: Journey) -> Contact {
 }
 
 // Each leg divides its pot among its steps, and an invitation's part becomes its source's pot.
-fn divide_by_recency(journey: Journey, half_life: HalfLife) -> List<Share> {
+fn divide_by_recency(
+  journey: Journey,
+  half_life: HalfLife,
+  view_weight: ViewWeight,
+) -> List<Share> {
   proved require journey.is_claimed()
   claim total(result) == entry_worth
   claim every share in result { is_earned(share, journey) }
@@ -91,7 +103,7 @@ fn divide_by_recency(journey: Journey, half_life: HalfLife) -> List<Share> {
     invariant total(shares) + pots.sum() == entry_worth and can_be_paid(pots, journey, position)
 
     if leg.steps.is_empty() { continue }
-    parts = split_by_recency(pots[position], leg.steps, half_life)
+    parts = split_by_recency(pots[position], leg.steps, half_life, view_weight)
     pots[position] = 0
     for i, step in leg.steps {
       invariant total(shares) + pots.sum() + parts[i..].sum() == entry_worth
@@ -118,15 +130,24 @@ spec fn can_be_paid(pots: [Int], journey: Journey, next: Int) -> Bool {
   }
 }
 
-fn split_by_recency(pot: Int, steps: [Step], half_life: HalfLife) -> List<Int> {
+fn split_by_recency(
+  pot: Int,
+  steps: [Step],
+  half_life: HalfLife,
+  view_weight: ViewWeight,
+) -> List<Int> {
   proved require pot >= 0
   claim result.size == steps.size and result.sum() == pot
   claim every part in result { part >= 0 }
 
-  times = steps.map(step => step.at())
-  newest = times.max() else panic("there are no steps")
-  weights = times.map(at => weight(newest - at, half_life))
-  decimal.split_by_weights(pot, weights) else panic("the newest step has full weight")
+  newest = steps.map(step => step.at()).max() else panic("there are no steps")
+
+  // Dividing by 100 would round the weights, and the rounding would then settle ties.
+  weights = steps.map(step => {
+    weight(newest - step.at(), half_life) * (if step.is_view() { view_weight } else { 100 })
+  })
+
+  decimal.split_by_weights(pot, weights) else panic("the newest step has some weight")
 }
 
 // This is so much more than an entry's worth that rounding a weight doesn't skew a share.

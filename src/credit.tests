@@ -2,10 +2,17 @@ import ./events { Entry, Event, Token }
 import ./samples { click, day, invite, state_of, view }
 
 // Describes the shares of an entry of Ann's on day 40, whose window begins on day 10.
-fn shares_of(history: [Event], rule: Rule, half_life: HalfLife = 24h) -> List<Text> {
+fn shares_of(
+  history: [Event],
+  rule: Rule,
+  half_life: HalfLife = 24h,
+  view_weight: ViewWeight = 100,
+) -> List<Text> {
   saved = state_of(history)
   journey = journeys.assemble(saved.without(Set()), Entry { token: "ann", at: day(40) }, 24h * 30)
-  divide(journey, rule, half_life).map(share => "{share.contact.campaign} {share.amount}").sorted()
+  divide(journey, rule, half_life, view_weight)
+    .map(share => "{share.contact.campaign} {share.amount}")
+    .sorted()
 }
 
 test "each rule has its own winner" {
@@ -89,4 +96,27 @@ test "if remainders tie, the leftover unit goes to a contact before an invitatio
 test "a tiny half-life still gives out a whole entry" {
   history = [view("ann", "poster", 10), view("ann", "banner", 11)]
   expect shares_of(history, :recency, 1s) == ["banner 1000000", "poster 0"]
+}
+
+test "a view weighs less among an inviter's steps too, but the invitation doesn't" {
+  history = [
+    view("bob", "poster", 20),
+    click("bob", "radio", 20),
+    invite("bob", "ann", 30),
+    view("ann", "banner", 30),
+  ]
+  expect shares_of(history, :recency, view_weight: 25)
+    == ["banner 200000", "poster 160000", "radio 640000"]
+
+  rule = each(Rule.first, Rule.last)
+  expect shares_of(history, rule, view_weight: 1) == shares_of(history, rule)
+}
+
+// Each share is a third of a unit over a whole number.
+test "if a view's remainder ties with a click's, the earlier step gets the leftover unit" {
+  views = [view("ann", "b", 20), view("ann", "c", 20)]
+  expect shares_of(views[..] + [click("ann", "a", 20)], :recency, view_weight: 10)
+    == ["a 833334", "b 83333", "c 83333"]
+  expect shares_of(views[..] + [click("ann", "z", 20)], :recency, view_weight: 10)
+    == ["b 83334", "c 83333", "z 833333"]
 }

@@ -19,6 +19,8 @@ pub fn Step.at(self) -> Moment {
   }
 }
 
+pub fn Step.is_view(self) -> Bool { self is :contact(Contact { kind: :view, .. }) }
+
 // Steps go in order of time. At one moment, invitations come before views, and views before clicks.
 // Names settle the rest, so that the order of arrival never does.
 pub fn Step.order(self) -> (Moment, Int, Text, Token) {

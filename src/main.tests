@@ -480,3 +480,38 @@ test "a time in a leap second is refused, so a later contact can't earn from its
     expect ask("EXPLAIN e3") == "OK 1\nenter l e3 2016-12-31T23:59:59.999999Z unclaimed=1000000"
   })
 }
+
+// ## Discounting views
+
+// Starts the server, and sends it these events.
+fn with_events(lines: Str, scenario: fn()) {
+  with_server(() => {
+    expect send(lines).lines() == lines.lines().map(_ => "OK")
+    scenario()
+  })
+}
+
+const views_and_a_click = """
+  VIEW ann banner 2027-01-01T00:00:00Z
+  CLICK ann poster 2027-01-08T00:00:00Z
+  VIEW ann video 2027-01-15T00:00:00Z
+  ENTER ann e1 2027-01-15T00:00:00Z
+  VIEW bob banner 2027-01-14T00:00:00Z
+  ENTER bob e2 2027-01-15T00:00:00Z
+  ENTER bob e3 2027-01-15T00:00:00.000001Z
+  INVITE bob cy 2027-01-16T00:00:00Z
+  ENTER cy e4 2027-01-16T00:00:00Z
+  ENTER dee e5 2027-01-16T00:00:00Z
+  """
+
+test "a view can weigh less than a click" {
+  with_events(views_and_a_click, () => {
+    expect ask("EXPLAIN e1 view-weight=25") == """
+      OK 4
+      view ann banner 2027-01-01T00:00:00Z first=1000000 last=0 recency=76923
+      click ann poster 2027-01-08T00:00:00Z first=0 last=0 recency=615385
+      view ann video 2027-01-15T00:00:00Z first=0 last=1000000 recency=307692
+      enter ann e1 2027-01-15T00:00:00Z unclaimed=0
+      """
+  })
+}

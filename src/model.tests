@@ -4,6 +4,7 @@ import random
 import ./credit { Rule, Share }
 import ./events { Contact, Entry, Event, Invitation, Token }
 import ./journeys
+import ./queries { Options }
 import ./samples { day, invite, random_game, random_history, state_of }
 
 // Events fall on days 0 to 9, so some are too old for this entry and some too late.
@@ -70,20 +71,25 @@ pub fn ads_in(steps: [Node]) -> List<Contact> {
 }
 
 // Returns each contact's exact part of `amount`, the last contact first.
-fn spread(steps: [Node], amount: F64, half_life: Duration) -> List<(Contact, F64)> {
+fn spread(steps: [Node], amount: F64, options: Options) -> List<(Contact, F64)> {
   steps.flat_map(step => {
-    part = amount * fraction_for(step, steps, half_life)
+    part = amount * fraction_for(step, steps, options)
     match step {
       :ad(ad) => List.filled(1, (ad, part))
-      :friend(_, theirs) => spread(theirs, part, half_life)
+      :friend(_, theirs) => spread(theirs, part, options)
     }
   })
 }
 
-fn fraction_for(step: Node, steps: [Node], half_life: Duration) -> F64 {
-  1.0 / steps.sum(other => {
-    F64(2.0).pow(F64((time_of(other) - time_of(step)).micros()) / F64(half_life.micros()))
+fn fraction_for(step: Node, steps: [Node], options: Options) -> F64 {
+  factor_for(step, options) / steps.sum(other => {
+    doublings = F64((time_of(other) - time_of(step)).micros()) / F64(options.half_life.micros())
+    factor_for(other, options) * F64(2.0).pow(doublings)
   })
+}
+
+fn factor_for(step: Node, options: Options) -> F64 {
+  if step is :ad(ad) and ad.kind is :view { F64(options.view_weight) / 100.0 } else { 1.0 }
 }
 
 fn time_of(step: Node) -> Moment {
@@ -96,12 +102,12 @@ fn time_of(step: Node) -> Moment {
 fn real_shares(history: [Event], rule: Rule) -> List<(Contact, Int)> {
   saved = state_of(history)
   journey = journeys.assemble(saved.without(Set()), entry, window)
-  credit.divide(journey, rule, 24h).map(share => (share.contact, share.amount))
+  credit.divide(journey, rule, 24h, 100).map(share => (share.contact, share.amount))
 }
 
 test "each rule agrees with the model" (seed: u64) {
   history = random_history(seed)
-  exact = spread(steps_of(history, entry, window), 1e6, 24h)
+  exact = spread(steps_of(history, entry, window), 1e6, Options { half_life: 24h })
 
   ads = exact.map(((ad, _)) => ad)
   earliest = ads.sorted_by(ad => order_of(:contact(ad))).first_items(1).map(ad => (ad, 1_000_000))
@@ -118,14 +124,14 @@ test "each rule agrees with the model" (seed: u64) {
 
 // Each step gets its exact part of the pot, rounded down, or up if its remainder is among the
 // largest.
-fn expect_fair_split(steps: [Node], pot: Int, half_life: Duration, shares: [Share]) {
+fn expect_fair_split(steps: [Node], pot: Int, options: Options, shares: [Share]) {
   var amounts = List<Int>(), gains = List<F64>()
   for step in steps {
     ads = ads_in([step])
     amount = shares.filter(share => ads.has(share.contact)).sum(share => share.amount)
     amounts.push(amount)
-    gains.push(F64(amount) - F64(pot) * fraction_for(step, steps, half_life))
-    if step is :friend(_, theirs) { expect_fair_split(theirs, amount, half_life, shares) }
+    gains.push(F64(amount) - F64(pot) * fraction_for(step, steps, options))
+    if step is :friend(_, theirs) { expect_fair_split(theirs, amount, options, shares) }
   }
 
   expect amounts.sum() == pot
@@ -135,21 +141,21 @@ fn expect_fair_split(steps: [Node], pot: Int, half_life: Duration, shares: [Shar
   expect gains.all(a => gains.all(b => a - b < 1.001))
 }
 
-test "each rule agrees with the model for any entry, window and half-life" (seed: u64) {
+test "each rule agrees with the model for any entry and any options" (seed: u64) {
   game = random_game(seed)
   saved = state_of(game.history)
-  half_life = game.options.half_life
+  Options { half_life, view_weight, .. } = game.options
   for (_, entered) in game.entries() {
     journey = journeys.assemble(saved.without(Set()), entered, game.options.window)
     steps = steps_of(game.history, entered, game.options.window)
     whole = ads_in(steps).map(contact => Share { contact, amount: 1_000_000 })
     by_time = whole.sorted_by(share => order_of(:contact(share.contact)))
-    expect credit.divide(journey, :first, half_life) == by_time.first_items(1)
-    expect credit.divide(journey, :last, half_life) == whole.first_items(1)
+    expect credit.divide(journey, :first, half_life, view_weight) == by_time.first_items(1)
+    expect credit.divide(journey, :last, half_life, view_weight) == whole.first_items(1)
 
-    shares = credit.divide(journey, :recency, half_life)
+    shares = credit.divide(journey, :recency, half_life, view_weight)
     expect shares.size == whole.size
-    if not steps.is_empty() { expect_fair_split(steps, 1_000_000, half_life, shares) }
+    if not steps.is_empty() { expect_fair_split(steps, 1_000_000, game.options, shares) }
   }
 }
 

@@ -1,7 +1,7 @@
 // Parses the lines that clients send.
 import time
 import ./access { Role }
-import ./credit { HalfLife, Rule }
+import ./credit { HalfLife, Rule, ViewWeight }
 import ./events { Campaign, Contact, ContactKind, Entry, EntryId, Event, Invitation, Token }
 import ./journeys { Window }
 import ./queries { Options, Query, Question }
@@ -57,8 +57,8 @@ fn parse_contact(kind: ContactKind, token: Str, campaign: Str, at: Str) -> Conta
 
 // ## Planners
 
-const entry_options: [Str] = ["window", "half-life", "without"]
-const total_options: [Str] = ["window", "half-life", "from", "before", "without"]
+const entry_options: [Str] = ["window", "half-life", "view-weight", "without"]
+const total_options: [Str] = ["window", "half-life", "view-weight", "from", "before", "without"]
 const list_options: [Str] = ["window", "from", "before", "after", "without"]
 
 pub fn parse_query(line: [u8]) -> Query {
@@ -86,6 +86,7 @@ fn parse_options(words: [Str], allowed: [Str]) -> Options {
       "window" => options.window = Window(parse_duration(value))
       "half-life" =>
         options.half_life = HalfLife.of(parse_duration(value)) else fail Rejection.bad_option
+      "view-weight" => options.view_weight = parse_view_weight(value)
       "from" => options.from = parse_time(value)
       "before" => options.before = parse_time(value)
       "after" => options.after = parse_id(value)
@@ -120,6 +121,11 @@ fn parse_duration(word: Str) -> Duration {
   count = word.trim_suffix(letter).to_int() else fail Rejection.bad_option
   if not 0 <= count <= max_duration / unit { fail Rejection.bad_option }
   unit * count
+}
+
+fn parse_view_weight(word: Str) -> ViewWeight {
+  percent = word.to_u64() else fail Rejection.bad_option
+  ViewWeight.of(percent) else fail Rejection.bad_option
 }
 
 fn parse_token_list(word: Str) -> Set<Token> {

@@ -91,6 +91,15 @@ expect parse_query("EXPLAIN e1 half-life=90m window=2d").options
 expect parse_query("EXPLAIN e1 window=0s half-life=3h").options
   == Options { window: 0s, half_life: 3h }
 
+test "a view's weight is any percentage from 1 to 100" {
+  command = each("COMPARE", "RANK last", "EXPLAIN e1")
+  for percent in 1..=100 {
+    expect parse_query("{command} view-weight={percent}").options.view_weight == percent
+  }
+}
+
+expect parse_query("UNCLAIMED view-weight=50") fails :bad_option
+
 test "a bad option is refused" {
   option = each(
     "window",
@@ -105,6 +114,15 @@ test "a bad option is refused" {
     "window=9223372036854775807d",
     "window=1d window=2d",
     "half-life=0s",
+    "view-weight=",
+    "view-weight=0",
+    "view-weight=101",
+    "view-weight=2.5",
+    "view-weight=-5",
+    "view-weight=+5",
+    "view-weight=5%",
+    "view-weight=18446744073709551615",
+    "view-weight=100 view-weight=100",
     "color=red",
   )
   expect parse_query("EXPLAIN e1 {option}") fails :bad_option
@@ -124,4 +142,5 @@ test "no line makes a parser panic" (line: List<u8>, value: Text) {
   _ = parse_query(line) catch _ {}
   _ = parse_query("EXPLAIN e1 window={value}") catch _ {}
   _ = parse_query("EXPLAIN e1 without={value}") catch _ {}
+  _ = parse_query("EXPLAIN e1 view-weight={value}") catch _ {}
 }

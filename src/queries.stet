@@ -1,5 +1,5 @@
 // What planners ask.
-import ./credit { HalfLife, Rule }
+import ./credit { HalfLife, Rule, ViewWeight }
 import ./events { Entry, EntryId, Token }
 import ./journeys { Window }
 
@@ -10,6 +10,7 @@ pub type Question = explain(EntryId) | rank(Rule) | compare | unclaimed | busies
 pub data Options {
   window: Window = 24h * 30,
   half_life: HalfLife = 24h * 7,
+  view_weight: ViewWeight = 100,
   from: Moment? = none,
   before: Moment? = none,
   after: EntryId? = none,       // where the previous page of a list ended

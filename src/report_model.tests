@@ -18,7 +18,7 @@ data Payment { id: EntryId, ad: Contact, is_invited: Bool, amounts: [Int; 3] }
 fn payments_for(game: Game, id: EntryId, entry: Entry) -> List<Payment> {
   saved = state_of(game.history)
   journey = journeys.assemble(saved.without(Set()), entry, game.options.window)
-  shares = credit.divide(journey, :recency, game.options.half_life)
+  shares = credit.divide(journey, :recency, game.options.half_life, game.options.view_weight)
   ads = model.ads_in(model.steps_of(game.history, entry, game.options.window))
   by_time = ads.sorted_by(ad => model.order_of(:contact(ad)))
   ads.map(ad => {
@@ -214,6 +214,7 @@ fn requests_for(game: Game) -> List<Text> {
     "RANK first",
     "RANK last",
     "RANK recency half-life=9m",
+    "RANK recency view-weight=30",
     "COMPARE",
     "UNCLAIMED",
     "UNCLAIMED after=e3",

@@ -98,6 +98,7 @@ pub fn random_game(seed: u64) -> Game {
     half_life: pick([1s, tick / 3, tick, tick * 3, tick * 1_000], edit rng),
     from: if rng.below(3) == 0 { min(a, b) } else { none },
     before: if rng.below(3) == 0 { max(a, b) } else { none },
+    view_weight: pick([100, 100, 1, 25, 1 + rng.below(100)], edit rng),
   }
 
   Game { history, options }

@@ -1,5 +1,5 @@
 // Adds up the credit of many entries, by campaign and by rule.
-import ./credit { entry_worth, HalfLife, Rule, Share }
+import ./credit { entry_worth, HalfLife, Rule, Share, ViewWeight }
 import ./events { Campaign, Contact, Entry, EntryId, Token }
 import ./journeys { Journey }
 import ./queries { is_in_period, Options }
@@ -119,7 +119,7 @@ pub fn add_up(state: FilteredState, options: Options) -> Totals {
           == reach.can_claim(name, state, entry, options.window)
       }
 
-      totals.add(journey, options.half_life)
+      totals.add(journey, options.half_life, options.view_weight)
     } else {
       totals.left_out += 1
     }
@@ -133,7 +133,7 @@ spec fn is_in_journey(name: Campaign, journey: Journey) -> Bool {
   any contact: Contact { contact.campaign == name and journey.has(contact) }
 }
 
-fn Totals.add(edit self, journey: Journey, half_life: HalfLife) {
+fn Totals.add(edit self, journey: Journey, half_life: HalfLife, view_weight: ViewWeight) {
   claim @entries == old @entries + 1 and @left_out == old @left_out
   claim @unclaimed == old @unclaimed + (if journey.is_claimed() { 0 } else { 1 })
   claim every name: Campaign {
@@ -169,7 +169,7 @@ fn Totals.add(edit self, journey: Journey, half_life: HalfLife) {
       }
     }
 
-    shares = credit.divide(journey, rule, half_life)
+    shares = credit.divide(journey, rule, half_life, view_weight)
     prove every name: Campaign {
       0 <= owed_to(name, shares) <= (if claimants.has(name) { entry_worth } else { 0 })
     }
