@@ -93,7 +93,7 @@ send one again.
 |-|-|
 | `RANK rule` | Each campaign's place, its credit, and the part that came through invitations. |
 | `COMPARE` | The credit that's `moved` between campaigns if one rule replaces another. For each campaign: the entries that it `claims` if it counts alone, its credit and place under each rule, and its `swing` from best rule to worst. |
-| `UNCLAIMED` | Unclaimed entries, 1,000 at a time. If the last line is `more after=ID`, ask again with that option. The reason is the first that fits: `word-of-mouth` (invited, with no ad behind it), `too-old` (reached before the window), `too-late` (reached after entering) or `no-contact`. |
+| `UNCLAIMED` | Unclaimed entries, 1,000 at a time. If the last line is `more after=ID`, ask again with that option. The reason is the first that fits: `old-view` (it would be claimed but for `view-window`), `word-of-mouth` (invited, with no ad behind it), `too-old` (reached before the window), `too-late` (reached after entering) or `no-contact`. |
 | `EXPLAIN entry-id` | The entry's steps, and what each earns under each rule. |
 | `BUSIEST` | The ten tokens that are named in the most saved events, as `token NAME events=N`. The most come first, and ties go by the names' bytes. An invitation counts once for each different token in it. It takes no options. |
 
@@ -102,6 +102,7 @@ The other four reports take these:
 | Option | Meaning | For |
 |-|-|-|
 | `window=30d` | The lookback window, in `s`, `m`, `h` or `d`. This is the default. | all |
+| `view-window=1d` | A view counts only if it's at most this old at the entry, whoever saw it. It can't be longer than `window`, which is its default. | all |
 | `half-life=7d` | The half-life for `recency`. This is the default. | all but `UNCLAIMED` |
 | `view-weight=100` | A whole percentage from 1 to 100. `recency` multiplies each view's weight by it, whoever saw the view. This is the default. | all but `UNCLAIMED` |
 | `from=TIME`, `before=TIME` | Only the entries that were made in that period. | all but `EXPLAIN` |

@@ -9,7 +9,12 @@ fn shares_of(
   view_weight: ViewWeight = 100,
 ) -> List<Text> {
   saved = state_of(history)
-  journey = journeys.assemble(saved.without(Set()), Entry { token: "ann", at: day(40) }, 24h * 30)
+  journey = journeys.assemble(
+    saved.without(Set()),
+    Entry { token: "ann", at: day(40) },
+    24h * 30,
+    journeys.ViewFilter {},
+  )
   divide(journey, rule, half_life, view_weight)
     .map(share => "{share.contact.campaign} {share.amount}")
     .sorted()

@@ -9,6 +9,11 @@ import ./state { FilteredState }
 // How long before an entry a step may be.
 pub type Window = Duration where it >= 0s
 
+// Which of the views in an entry's window aren't steps. By default they all are.
+pub data ViewFilter {
+  max_age: Window? = none,  // measured at the entry
+}
+
 // An invitation's `source` is the position of the leg that holds its inviter's steps.
 pub type Step = contact(Contact) | invitation(invitation: Invitation, source: Size)
 
@@ -110,15 +115,15 @@ data Link { invitation: Invitation, guest_leg: Size }
 
 // If several chains of invitations lead to one step, it goes with the chain that reached the
 // entrant last.
-pub fn assemble(state: FilteredState, entry: Entry, window: Window) -> Journey {
+pub fn assemble(state: FilteredState, entry: Entry, window: Window, views: ViewFilter) -> Journey {
   claim result.entry == entry and result.window == window
 
-  // It has each contact that's behind the entry, and no other. One of those is enough for a claim.
+  // It has each contact that may earn from the entry, and no other. One is enough for a claim.
   claim every contact: Contact {
-    result.has(contact) == reach.is_behind(state, entry, window, contact)
+    result.has(contact) == reach.may_earn(state, entry, window, views, contact)
   }
 
-  claim result.is_claimed() == reach.can_be_claimed(state, entry, window)
+  claim result.is_claimed() == reach.can_be_claimed(state, entry, window, views)
 
   // No credit can go to a left-out token's contacts, or through its invitations.
   claim every leg in result.legs { names_none_of(state.left_out, leg) }
@@ -173,7 +178,11 @@ pub fn assemble(state: FilteredState, entry: Entry, window: Window) -> Journey {
     (any leg in legs { leg.has(contact) }) == reach.is_behind(state, entry, window, contact)
   }
 
-  prove (any leg in legs { leg.steps.size > 0 }) == reach.can_be_claimed(state, entry, window)
+  // The search doesn't depend on the contacts that it finds, so it's as if these views were absent.
+  if views.max_age is some(max_age) { drop_views(edit legs, at => entry.at - at > max_age) }
+
+  prove (any leg in legs { leg.steps.size > 0 })
+    == reach.can_be_claimed(state, entry, window, views)
   add_invitations(edit legs, followed)
   Journey { entry, window, legs }
 }
@@ -209,6 +218,12 @@ fn links_into(state: FilteredState, leg: Leg, position: Size) -> List<Link> {
 
   state.invitations_to(leg.token, leg.period)
     .map(invitation => Link { invitation, guest_leg: position })
+}
+
+fn drop_views(edit legs: List<Leg>, is_dropped: fn(Moment) -> Bool) {
+  for edit leg in legs {
+    leg.steps.retain(step => not (step.is_view() and is_dropped(step.at())))
+  }
 }
 
 // Makes a step of each invitation that leads to an ad. It starts from the end, so that a leg is

@@ -2,9 +2,9 @@ import ./events { Event }
 import ./samples { click, day, invite, state_of, view }
 
 // Describes the steps before an entry of Ann's on day 40, whose window begins on day 10.
-fn steps_of(history: [Event]) -> List<Text> {
+fn steps_of(history: [Event], views: ViewFilter = ViewFilter {}) -> List<Text> {
   saved = state_of(history)
-  found = assemble(saved.without(Set()), Entry { token: "ann", at: day(40) }, 24h * 30)
+  found = assemble(saved.without(Set()), Entry { token: "ann", at: day(40) }, 24h * 30, views)
   expect found.is_claimed() == not found.steps().is_empty()
   found.steps().sorted_by(step => step.at()).map(step => match step {
     :contact(contact) => "{contact.token}:{contact.campaign}"
@@ -66,4 +66,17 @@ test "a contact that two chains lead to is a step once, and none is missed" {
     invite("bob", "ann", 15),
   ]
   expect steps_of(history) == ["cy:poster", "cy>bob", "cy:banner", "cy>ann", "bob>ann"]
+}
+
+test "a view's age is measured at the entry, and clicks and invitations may be older" {
+  history = [
+    click("cy", "radio", 10),
+    invite("cy", "ann", 11),
+    view("bob", "old", 34),
+    view("bob", "oldest", 35),
+    invite("bob", "ann", 36),
+  ]
+  expect steps_of(history, ViewFilter { max_age: 24h * 5 })
+    == ["cy:radio", "cy>ann", "bob:oldest", "bob>ann"]
+  expect steps_of(history, ViewFilter { max_age: 24h * 4 }) == ["cy:radio", "cy>ann"]
 }

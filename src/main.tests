@@ -515,3 +515,41 @@ test "a view can weigh less than a click" {
       """
   })
 }
+
+test "a view that's older than the view window isn't a step, and may leave its entry unclaimed" {
+  with_events(views_and_a_click, () => {
+    expect ask("EXPLAIN e1 view-weight=25 view-window=1d") == """
+      OK 3
+      click ann poster 2027-01-08T00:00:00Z first=1000000 last=0 recency=666667
+      view ann video 2027-01-15T00:00:00Z first=0 last=1000000 recency=333333
+      enter ann e1 2027-01-15T00:00:00Z unclaimed=0
+      """
+    expect ask("UNCLAIMED view-window=1d") == """
+      OK 3
+      enter bob e3 2027-01-15T00:00:00.000001Z reason=old-view
+      enter cy e4 2027-01-16T00:00:00Z reason=old-view
+      enter dee e5 2027-01-16T00:00:00Z reason=no-contact
+      """
+  })
+}
+
+const a_friends_click = """
+  CLICK ann poster 2027-01-01T00:00:00Z
+  INVITE ann dee 2027-01-02T00:00:00Z
+  VIEW bob video 2027-01-08T00:00:00Z
+  VIEW dee banner 2027-01-09T00:00:00Z
+  INVITE bob dee 2027-01-09T00:00:00Z
+  ENTER dee e6 2027-01-09T00:00:00Z
+  """
+
+test "an invitation that leads only to an old view is passed over" {
+  with_events(a_friends_click, () => {
+    expect ask("EXPLAIN e6 view-window=0s") == """
+      OK 4
+      click ann poster 2027-01-01T00:00:00Z first=1000000 last=0 recency=333333
+      invite ann dee 2027-01-02T00:00:00Z
+      view dee banner 2027-01-09T00:00:00Z first=0 last=1000000 recency=666667
+      enter dee e6 2027-01-09T00:00:00Z unclaimed=0
+      """
+  })
+}

@@ -3,7 +3,7 @@
 import random
 import ./credit { Rule, Share }
 import ./events { Contact, Entry, Event, Invitation, Token }
-import ./journeys
+import ./journeys { ViewFilter }
 import ./queries { Options }
 import ./samples { day, invite, random_game, random_history, state_of }
 
@@ -21,7 +21,17 @@ pub fn order_of(event: Event) -> (Moment, Int, Text, Text) {
   }
 }
 
-pub fn steps_of(history: [Event], entered: Entry, lookback: Duration) -> List<Node> {
+// The entry is traced as if the views that don't count were absent.
+pub fn steps_of(history: [Event], entered: Entry, options: Options) -> List<Node> {
+  view_window = options.views.max_age else options.window
+  recent =
+    history.filter(event => not is_view(event) or order_of(event).0 >= entered.at - view_window)
+  trace_back(recent, entered, options.window)
+}
+
+fn is_view(event: Event) -> Bool { event is :contact(ad) and ad.kind is :view }
+
+fn trace_back(history: [Event], entered: Entry, lookback: Duration) -> List<Node> {
   var used = List<Event>()
   events = history.filter(event => event is not :entry(_, _)).sorted_by(order_of).reversed()
   steps_before(events, [entered.token], entered.at - lookback, entered.at, edit used)
@@ -101,13 +111,14 @@ fn time_of(step: Node) -> Moment {
 
 fn real_shares(history: [Event], rule: Rule) -> List<(Contact, Int)> {
   saved = state_of(history)
-  journey = journeys.assemble(saved.without(Set()), entry, window)
+  journey = journeys.assemble(saved.without(Set()), entry, window, ViewFilter {})
   credit.divide(journey, rule, 24h, 100).map(share => (share.contact, share.amount))
 }
 
 test "each rule agrees with the model" (seed: u64) {
   history = random_history(seed)
-  exact = spread(steps_of(history, entry, window), 1e6, Options { half_life: 24h })
+  options = Options { window, half_life: 24h }
+  exact = spread(steps_of(history, entry, options), 1e6, options)
 
   ads = exact.map(((ad, _)) => ad)
   earliest = ads.sorted_by(ad => order_of(:contact(ad))).first_items(1).map(ad => (ad, 1_000_000))
@@ -146,8 +157,9 @@ test "each rule agrees with the model for any entry and any options" (seed: u64)
   saved = state_of(game.history)
   Options { half_life, view_weight, .. } = game.options
   for (_, entered) in game.entries() {
-    journey = journeys.assemble(saved.without(Set()), entered, game.options.window)
-    steps = steps_of(game.history, entered, game.options.window)
+    journey =
+      journeys.assemble(saved.without(Set()), entered, game.options.window, game.options.views)
+    steps = steps_of(game.history, entered, game.options)
     whole = ads_in(steps).map(contact => Share { contact, amount: 1_000_000 })
     by_time = whole.sorted_by(share => order_of(:contact(share.contact)))
     expect credit.divide(journey, :first, half_life, view_weight) == by_time.first_items(1)

@@ -57,9 +57,9 @@ fn parse_contact(kind: ContactKind, token: Str, campaign: Str, at: Str) -> Conta
 
 // ## Planners
 
-const entry_options: [Str] = ["window", "half-life", "view-weight", "without"]
-const total_options: [Str] = ["window", "half-life", "view-weight", "from", "before", "without"]
-const list_options: [Str] = ["window", "from", "before", "after", "without"]
+const entry_options: List<Str> = ["window", "view-window", "half-life", "view-weight", "without"]
+const total_options: List<Str> = entry_options + ["from", "before"]
+const list_options: List<Str> = ["window", "view-window", "from", "before", "after", "without"]
 
 pub fn parse_query(line: [u8]) -> Query {
   words = words_from(:planner, line)
@@ -84,6 +84,7 @@ fn parse_options(words: [Str], allowed: [Str]) -> Options {
     if not allowed.has(name) or not given.add(name) { fail Rejection.bad_option }
     match name {
       "window" => options.window = Window(parse_duration(value))
+      "view-window" => options.views.max_age = Window(parse_duration(value))
       "half-life" =>
         options.half_life = HalfLife.of(parse_duration(value)) else fail Rejection.bad_option
       "view-weight" => options.view_weight = parse_view_weight(value)
@@ -96,6 +97,10 @@ fn parse_options(words: [Str], allowed: [Str]) -> Options {
   }
 
   if (options.from, options.before) is (some(start), some(end)) and end < start {
+    fail Rejection.bad_option
+  }
+
+  if options.views.max_age is some(max_age) and max_age > options.window {
     fail Rejection.bad_option
   }
 

@@ -91,6 +91,20 @@ expect parse_query("EXPLAIN e1 half-life=90m window=2d").options
 expect parse_query("EXPLAIN e1 window=0s half-life=3h").options
   == Options { window: 0s, half_life: 3h }
 
+test "the view window can't be longer than the window, whichever is given first" {
+  command = each("COMPARE", "RANK last", "UNCLAIMED", "EXPLAIN e1")
+  expect parse_query("{command} view-window=30d").options.views.max_age == 720h
+  expect parse_query("{command} view-window=40d window=40d").options.views.max_age == 960h
+  for options in [
+    "view-window=31d",
+    "view-window=2592001s",
+    "view-window=25h window=1d",
+    "window=1d view-window=25h",
+  ] {
+    expect parse_query("{command} {options}") fails :bad_option
+  }
+}
+
 test "a view's weight is any percentage from 1 to 100" {
   command = each("COMPARE", "RANK last", "EXPLAIN e1")
   for percent in 1..=100 {
@@ -114,6 +128,10 @@ test "a bad option is refused" {
     "window=9223372036854775807d",
     "window=1d window=2d",
     "half-life=0s",
+    "view-window=",
+    "view-window=1",
+    "view-window=-1d",
+    "view-window=1d view-window=1d",
     "view-weight=",
     "view-weight=0",
     "view-weight=101",

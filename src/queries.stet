@@ -1,7 +1,7 @@
 // What planners ask.
 import ./credit { HalfLife, Rule, ViewWeight }
 import ./events { Entry, EntryId, Token }
-import ./journeys { Window }
+import ./journeys { ViewFilter, Window }
 
 pub data Query { question: Question, options: Options }
 
@@ -9,6 +9,7 @@ pub type Question = explain(EntryId) | rank(Rule) | compare | unclaimed | busies
 
 pub data Options {
   window: Window = 24h * 30,
+  views: ViewFilter = ViewFilter {},
   half_life: HalfLife = 24h * 7,
   view_weight: ViewWeight = 100,
   from: Moment? = none,

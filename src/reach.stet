@@ -2,6 +2,7 @@
 // out. Only claims use this. It must share no code with journeys.stet, which is proved to find just
 // these contacts.
 import ./events { Campaign, Contact, Entry, Invitation, Token }
+import ./journeys { ViewFilter }
 import ./state { FilteredState }
 
 // Whether this person's steps at this moment came in time for the entry. Either they're the
@@ -36,8 +37,24 @@ pub spec fn is_behind(
     and any hops: Size { leads_to(state, entry, contact.token, contact.at, hops) }
 }
 
-pub spec fn can_be_claimed(state: FilteredState, entry: Entry, window: Duration) -> Bool {
-  any contact: Contact { is_behind(state, entry, window, contact) }
+pub spec fn may_earn(
+  state: FilteredState,
+  entry: Entry,
+  window: Duration,
+  views: ViewFilter,
+  contact: Contact,
+) -> Bool {
+  is_young = if views.max_age is some(max_age) { entry.at - max_age <= contact.at } else { true }
+  is_behind(state, entry, window, contact) and (contact.kind is :click or is_young)
+}
+
+pub spec fn can_be_claimed(
+  state: FilteredState,
+  entry: Entry,
+  window: Duration,
+  views: ViewFilter,
+) -> Bool {
+  any contact: Contact { may_earn(state, entry, window, views, contact) }
 }
 
 pub spec fn can_claim(
@@ -45,9 +62,10 @@ pub spec fn can_claim(
   state: FilteredState,
   entry: Entry,
   window: Duration,
+  views: ViewFilter,
 ) -> Bool {
   any contact: Contact {
-    contact.campaign == campaign and is_behind(state, entry, window, contact)
+    contact.campaign == campaign and may_earn(state, entry, window, views, contact)
   }
 }
 
@@ -58,5 +76,5 @@ pub proof fn an_own_contact_is_enough(
   ad: Contact,
 ) {
   require state.has_contact(ad), ad.token == entry.token, entry.at - window <= ad.at <= entry.at
-  claim can_be_claimed(state, entry, window)
+  claim can_be_claimed(state, entry, window, ViewFilter {})
 }

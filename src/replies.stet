@@ -30,7 +30,7 @@ pub fn answer(saved: State, query: Query) -> Text {
 
 fn explanation(state: FilteredState, id: EntryId, options: Options) -> List<Text> {
   entry = state.entry(id) else fail Rejection.no_such_entry
-  journey = journeys.assemble(state, entry, options.window)
+  journey = journeys.assemble(state, entry, options.window, options.views)
   earnings = Map.of(Rule.all, rule => {
     shares = credit.divide(journey, rule, options.half_life, options.view_weight)
     (rule, Map.of(shares, share => (share.contact, share.amount)))

@@ -17,9 +17,9 @@ data Payment { id: EntryId, ad: Contact, is_invited: Bool, amounts: [Int; 3] }
 
 fn payments_for(game: Game, id: EntryId, entry: Entry) -> List<Payment> {
   saved = state_of(game.history)
-  journey = journeys.assemble(saved.without(Set()), entry, game.options.window)
+  journey = journeys.assemble(saved.without(Set()), entry, game.options.window, game.options.views)
   shares = credit.divide(journey, :recency, game.options.half_life, game.options.view_weight)
-  ads = model.ads_in(model.steps_of(game.history, entry, game.options.window))
+  ads = model.ads_in(model.steps_of(game.history, entry, game.options))
   by_time = ads.sorted_by(ad => model.order_of(:contact(ad)))
   ads.map(ad => {
     first = if ad == by_time[0] { 1_000_000 } else { 0 }
@@ -117,6 +117,10 @@ test "COMPARE agrees with the model" (seed: u64) {
 }
 
 fn reason_for(game: Game, entry: Entry) -> Text {
+  var unlimited = copy game.options
+  unlimited.views.max_age = none
+  if not model.steps_of(game.history, entry, unlimited).is_empty() { return "old-view" }
+
   ages = game.history.filter_map(event => match event {
     :contact(ad) if ad.token == entry.token => some(entry.at - ad.at)
     :invitation(sent) if sent.guest == entry.token and sent.inviter != sent.guest =>
@@ -145,7 +149,7 @@ test "EXPLAIN agrees with the model" (seed: u64) {
   game = random_game(seed)
   for (id, entry) in game.entries() {
     amounts = Map.of(payments_for(game, id, entry), paid => (paid.ad, paid.amounts))
-    steps = model.events_in(model.steps_of(game.history, entry, game.options.window))
+    steps = model.events_in(model.steps_of(game.history, entry, game.options))
     var lines = steps.sorted_by(model.order_of).map(step => match step {
       :invitation(sent) => "invite {sent.inviter} {sent.guest} {Timestamp.of(sent.at)}"
       :contact(ad) => {
@@ -173,7 +177,7 @@ test "the order of arrival and repeats change no report" (seed: u64, rule: Rule)
 }
 
 test "the games give every reason for an unclaimed entry" {
-  reason = each("word-of-mouth", "too-old", "too-late", "no-contact")
+  reason = each("old-view", "word-of-mouth", "too-old", "too-late", "no-contact")
   expect any seed in 0..100 { ask(random_game(u64(seed)), :unclaimed).contains(reason) }
 }
 
@@ -204,9 +208,10 @@ test "BUSIEST agrees with the model" (seed: u64, invitations: List<(u8, u8)>) {
   expect reply_to(history, "BUSIEST") == reply_of(lines)
 }
 
-// A line for each report that a planner could ask for with the game's window and period.
+// A line for each report that a planner could ask for with the game's windows and period.
 fn requests_for(game: Game) -> List<Text> {
-  window = "window={game.options.window.seconds()}s"
+  var window = "window={game.options.window.seconds()}s"
+  if game.options.views.max_age is some(age) { window.add(" view-window={age.seconds()}s") }
   var period = ""
   if game.options.from is some(start) { period.add(" from={Timestamp.of(start)}") }
   if game.options.before is some(end) { period.add(" before={Timestamp.of(end)}") }

@@ -1,6 +1,7 @@
 // Short ways to write events in tests. Times are in days.
 import random
 import ./events { Campaign, Contact, Entry, EntryId, Event, Invitation, Token }
+import ./journeys { ViewFilter }
 import ./queries { Options }
 import ./state { State }
 
@@ -93,8 +94,12 @@ pub fn random_game(seed: u64) -> Game {
 
   rng.shuffle(edit history)
   (a, b) = (grid.draw(edit rng), grid.draw(edit rng))
+  window_ticks = rng.below(11)
   options = Options {
-    window: tick * rng.below(11),
+    window: tick * window_ticks,
+    views: ViewFilter {
+      max_age: if rng.below(2) == 0 { tick * rng.below(window_ticks + 1) } else { none },
+    },
     half_life: pick([1s, tick / 3, tick, tick * 3, tick * 1_000], edit rng),
     from: if rng.below(3) == 0 { min(a, b) } else { none },
     before: if rng.below(3) == 0 { max(a, b) } else { none },

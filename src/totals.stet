@@ -62,7 +62,8 @@ spec fn is_included(state: FilteredState, entry: Entry, options: Options) -> Boo
 }
 
 spec fn is_unclaimed(state: FilteredState, entry: Entry, options: Options) -> Bool {
-  is_included(state, entry, options) and not reach.can_be_claimed(state, entry, options.window)
+  is_included(state, entry, options)
+    and not reach.can_be_claimed(state, entry, options.window, options.views)
 }
 
 spec fn is_claimed_by(
@@ -71,7 +72,8 @@ spec fn is_claimed_by(
   entry: Entry,
   options: Options,
 ) -> Bool {
-  is_included(state, entry, options) and reach.can_claim(name, state, entry, options.window)
+  is_included(state, entry, options)
+    and reach.can_claim(name, state, entry, options.window, options.views)
 }
 
 // Each entry of the period is counted once. Unless its token is left out, it's unclaimed if no
@@ -113,10 +115,10 @@ pub fn add_up(state: FilteredState, options: Options) -> Totals {
     spec done += 1
     if not options.covers(entry) { continue }
     if state.keeps(entry.token) {
-      journey = journeys.assemble(state, entry, options.window)
+      journey = journeys.assemble(state, entry, options.window, options.views)
       prove every name: Campaign {
         (journey.is_claimed() and is_in_journey(name, journey))
-          == reach.can_claim(name, state, entry, options.window)
+          == reach.can_claim(name, state, entry, options.window, options.views)
       }
 
       totals.add(journey, options.half_life, options.view_weight)

@@ -1,12 +1,13 @@
 // Finds the entries that no campaign can claim, and says why.
 import ./events { Entry, EntryId, Period, Token }
-import ./journeys { Window }
+import ./journeys { ViewFilter }
 import ./queries { is_in_period, Options }
 import ./reach
 import ./state { FilteredState }
 
 // An entry gets the first reason that applies.
 pub table Reason | code: Str {
+  old_view       | "old-view"       // It would be claimed but for the view window.
   word_of_mouth  | "word-of-mouth"  // A friend's invitation is in the window, but leads to no ad.
   too_old        | "too-old"        // The entrant was reached before the window.
   too_late       | "too-late"       // The entrant was reached after the entry.
@@ -23,7 +24,7 @@ spec fn is_wanted(state: FilteredState, options: Options, id: EntryId) -> Bool {
   state.saved.entries.row(id) is some(entry)
     and is_in_period(entry, options)
     and not state.left_out.has(entry.token)
-    and not reach.can_be_claimed(state, entry, options.window)
+    and not reach.can_be_claimed(state, entry, options.window, options.views)
     and (if options.after is some(previous) { previous < id })
 }
 
@@ -79,14 +80,14 @@ pub fn find(state: FilteredState, options: Options, page_size: Int) -> Page {
 
     entry = row.value()
     if not options.covers(entry) or not state.keeps(entry.token) { continue }
-    if journeys.assemble(state, entry, options.window).is_claimed() { continue }
+    if journeys.assemble(state, entry, options.window, options.views).is_claimed() { continue }
 
     if entries.size == page_size {
       return Page { next_after: entries[page_size - 1].id, entries }
     }
 
     first = first_reached.get_or_insert_by(entry.token, () => state.first_reached(entry.token))
-    reason = reason_for(state, entry, options.window, first)
+    reason = reason_for(state, entry, options, first)
     entries.push(Unclaimed { id: row.key(), entry, reason })
   }
 
@@ -94,6 +95,10 @@ pub fn find(state: FilteredState, options: Options, page_size: Int) -> Page {
 }
 
 spec fn fits(reason: Reason, state: FilteredState, entry: Entry, window: Duration) -> Bool {
+  if reason is :old_view {
+    return reach.can_be_claimed(state, entry, window, ViewFilter {})
+  }
+
   reason is :no_contact or any at: Moment {
     state.reached_at(entry.token, at) and reason == reason_by_age(entry.at - at, window)
   }
@@ -117,13 +122,19 @@ spec fn is_first_to_fit(
 fn reason_for(
   state: FilteredState,
   entry: Entry,
-  window: Window,
+  options: Options,
   first_reached: Moment?,
 ) -> Reason {
   proved require state.is_first_reached(entry.token, first_reached)
-  claim is_first_to_fit(result, state, entry, window)
+  proved require not reach.can_be_claimed(state, entry, options.window, options.views)
+  claim is_first_to_fit(result, state, entry, options.window)
 
-  lookback = Period { first: entry.at - window, last: entry.at }
+  if options.views.max_age is not none
+      and journeys.assemble(state, entry, options.window, ViewFilter {}).is_claimed() {
+    return :old_view
+  }
+
+  lookback = Period { first: entry.at - options.window, last: entry.at }
   if was_reached(state, entry.token, lookback) { return :word_of_mouth }
   first = first_reached else return :no_contact
   if first < lookback.first { :too_old } else { :too_late }
