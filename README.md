@@ -103,10 +103,15 @@ The other four reports take these:
 |-|-|-|
 | `window=30d` | The lookback window, in `s`, `m`, `h` or `d`. This is the default. | all |
 | `view-window=1d` | A view counts only if it's at most this old at the entry, whoever saw it. It can't be longer than `window`, which is its default. | all |
+| `prefer=clicks` | Sets aside all of an entry's views if one of its steps is a click, the entrant's or a friend's. | all but `UNCLAIMED` |
 | `half-life=7d` | The half-life for `recency`. This is the default. | all but `UNCLAIMED` |
 | `view-weight=100` | A whole percentage from 1 to 100. `recency` multiplies each view's weight by it, whoever saw the view. This is the default. | all but `UNCLAIMED` |
 | `from=TIME`, `before=TIME` | Only the entries that were made in that period. | all but `EXPLAIN` |
 | `without=TOKEN,TOKEN,…` | Leaves those tokens out of this one request. | all |
+
+If a view is too old or set aside, the entry is traced as if it were absent. So it doesn't show in
+`EXPLAIN`, add to `claims` or get its campaign listed, and an invitation that then leads to no contact
+is passed over. Clicks and invitations keep `window`, and their weights.
 
 With `without`, the reply is what it would be if the tokens' views, clicks and entries were absent, and
 the invitations from or to them too. The `total` line then ends with `left-out=N`, the number of their

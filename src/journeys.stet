@@ -11,7 +11,8 @@ pub type Window = Duration where it >= 0s
 
 // Which of the views in an entry's window aren't steps. By default they all are.
 pub data ViewFilter {
-  max_age: Window? = none,  // measured at the entry
+  max_age: Window? = none,         // measured at the entry
+  yields_to_clicks: Bool = false,  // If any click is behind the entry, no view is a step.
 }
 
 // An invitation's `source` is the position of the leg that holds its inviter's steps.
@@ -25,6 +26,7 @@ pub fn Step.at(self) -> Moment {
 }
 
 pub fn Step.is_view(self) -> Bool { self is :contact(Contact { kind: :view, .. }) }
+fn Step.is_click(self) -> Bool { self is :contact(Contact { kind: :click, .. }) }
 
 // Steps go in order of time. At one moment, invitations come before views, and views before clicks.
 // Names settle the rest, so that the order of arrival never does.
@@ -179,7 +181,11 @@ pub fn assemble(state: FilteredState, entry: Entry, window: Window, views: ViewF
   }
 
   // The search doesn't depend on the contacts that it finds, so it's as if these views were absent.
-  if views.max_age is some(max_age) { drop_views(edit legs, at => entry.at - at > max_age) }
+  if views.yields_to_clicks and legs.any(leg => leg.steps.any(step => step.is_click())) {
+    drop_views(edit legs, _ => true)
+  } else if views.max_age is some(max_age) {
+    drop_views(edit legs, at => entry.at - at > max_age)
+  }
 
   prove (any leg in legs { leg.steps.size > 0 })
     == reach.can_be_claimed(state, entry, window, views)

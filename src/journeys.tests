@@ -80,3 +80,18 @@ test "a view's age is measured at the entry, and clicks and invitations may be o
     == ["cy:radio", "cy>ann", "bob:oldest", "bob>ann"]
   expect steps_of(history, ViewFilter { max_age: 24h * 4 }) == ["cy:radio", "cy>ann"]
 }
+
+test "a click sets views aside just if it could earn from the entry" {
+  history = [view("ann", "banner", 20), invite("cy", "bob", 15), invite("bob", "ann", 30)]
+  views = ViewFilter { yields_to_clicks: true }
+  expect steps_of(history[..] + [click("cy", "radio", 10)], views)
+    == ["cy:radio", "cy>bob", "bob>ann"]
+
+  useless = each(
+    click("ann", "old", 9),
+    click("ann", "late", 41),
+    click("cy", "after-inviting", 16),
+    click("di", "strangers", 20),
+  )
+  expect steps_of(history[..] + [useless], views) == ["ann:banner"]
+}

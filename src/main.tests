@@ -553,3 +553,33 @@ test "an invitation that leads only to an old view is passed over" {
       """
   })
 }
+
+test "with prefer=clicks, an entry's views count only if no click is behind it" {
+  with_events(views_and_a_click, () => {
+    expect ask("EXPLAIN e1 prefer=clicks") == """
+      OK 2
+      click ann poster 2027-01-08T00:00:00Z first=1000000 last=1000000 recency=1000000
+      enter ann e1 2027-01-15T00:00:00Z unclaimed=0
+      """
+    expect ask("COMPARE prefer=clicks view-window=24h") == """
+      OK 6
+      total entries=5 unclaimed=3 credit=2000000
+      moved first last credit=0 percent=0.0
+      moved first recency credit=0 percent=0.0
+      moved last recency credit=0 percent=0.0
+      campaign banner claims=1 first=1000000 last=1000000 recency=1000000 places=1/1/1 swing=0
+      campaign poster claims=1 first=1000000 last=1000000 recency=1000000 places=1/1/1 swing=0
+      """
+  })
+}
+
+test "a friend's click sets aside the entrant's views, and other friends'" {
+  with_events(a_friends_click, () => {
+    expect ask("EXPLAIN e6 view-window=1d prefer=clicks") == """
+      OK 3
+      click ann poster 2027-01-01T00:00:00Z first=1000000 last=1000000 recency=1000000
+      invite ann dee 2027-01-02T00:00:00Z
+      enter dee e6 2027-01-09T00:00:00Z unclaimed=0
+      """
+  })
+}

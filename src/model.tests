@@ -26,7 +26,12 @@ pub fn steps_of(history: [Event], entered: Entry, options: Options) -> List<Node
   view_window = options.views.max_age else options.window
   recent =
     history.filter(event => not is_view(event) or order_of(event).0 >= entered.at - view_window)
-  trace_back(recent, entered, options.window)
+  steps = trace_back(recent, entered, options.window)
+  if options.views.yields_to_clicks and ads_in(steps).any(ad => ad.kind is :click) {
+    return trace_back(history.filter(event => not is_view(event)), entered, options.window)
+  }
+
+  steps
 }
 
 fn is_view(event: Event) -> Bool { event is :contact(ad) and ad.kind is :view }

@@ -57,7 +57,10 @@ fn parse_contact(kind: ContactKind, token: Str, campaign: Str, at: Str) -> Conta
 
 // ## Planners
 
-const entry_options: List<Str> = ["window", "view-window", "half-life", "view-weight", "without"]
+const entry_options: List<Str> = [
+  "window", "view-window", "prefer", "half-life", "view-weight", "without",
+]
+
 const total_options: List<Str> = entry_options + ["from", "before"]
 const list_options: List<Str> = ["window", "view-window", "from", "before", "after", "without"]
 
@@ -85,6 +88,10 @@ fn parse_options(words: [Str], allowed: [Str]) -> Options {
     match name {
       "window" => options.window = Window(parse_duration(value))
       "view-window" => options.views.max_age = Window(parse_duration(value))
+      "prefer" => {
+        if value != "clicks" { fail Rejection.bad_option }
+        options.views.yields_to_clicks = true
+      }
       "half-life" =>
         options.half_life = HalfLife.of(parse_duration(value)) else fail Rejection.bad_option
       "view-weight" => options.view_weight = parse_view_weight(value)

@@ -112,6 +112,7 @@ test "a view's weight is any percentage from 1 to 100" {
   }
 }
 
+expect parse_query("UNCLAIMED prefer=clicks") fails :bad_option
 expect parse_query("UNCLAIMED view-weight=50") fails :bad_option
 
 test "a bad option is refused" {
@@ -128,6 +129,11 @@ test "a bad option is refused" {
     "window=9223372036854775807d",
     "window=1d window=2d",
     "half-life=0s",
+    "prefer",
+    "prefer=",
+    "prefer=views",
+    "prefer=Clicks",
+    "prefer=clicks prefer=clicks",
     "view-window=",
     "view-window=1",
     "view-window=-1d",

@@ -37,6 +37,12 @@ pub spec fn is_behind(
     and any hops: Size { leads_to(state, entry, contact.token, contact.at, hops) }
 }
 
+pub spec fn has_click_behind(state: FilteredState, entry: Entry, window: Duration) -> Bool {
+  any contact: Contact {
+    contact.kind is :click and is_behind(state, entry, window, contact)
+  }
+}
+
 pub spec fn may_earn(
   state: FilteredState,
   entry: Entry,
@@ -45,7 +51,9 @@ pub spec fn may_earn(
   contact: Contact,
 ) -> Bool {
   is_young = if views.max_age is some(max_age) { entry.at - max_age <= contact.at } else { true }
-  is_behind(state, entry, window, contact) and (contact.kind is :click or is_young)
+  is_set_aside = views.yields_to_clicks and has_click_behind(state, entry, window)
+  is_behind(state, entry, window, contact)
+    and (contact.kind is :click or (is_young and not is_set_aside))
 }
 
 pub spec fn can_be_claimed(

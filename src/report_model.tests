@@ -221,6 +221,7 @@ fn requests_for(game: Game) -> List<Text> {
     "RANK recency half-life=9m",
     "RANK recency view-weight=30",
     "COMPARE",
+    "COMPARE prefer=clicks",
     "UNCLAIMED",
     "UNCLAIMED after=e3",
   ]

@@ -99,6 +99,7 @@ pub fn random_game(seed: u64) -> Game {
     window: tick * window_ticks,
     views: ViewFilter {
       max_age: if rng.below(2) == 0 { tick * rng.below(window_ticks + 1) } else { none },
+      yields_to_clicks: rng.below(3) == 0,
     },
     half_life: pick([1s, tick / 3, tick, tick * 3, tick * 1_000], edit rng),
     from: if rng.below(3) == 0 { min(a, b) } else { none },
