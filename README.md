@@ -24,8 +24,9 @@ ENTER cy e3 2027-01-08T11:00:00Z" >&3
 head -n 7 <&3 > /dev/null
 
 exec 3<> /dev/tcp/127.0.0.1/7400
-printf '%s\n' "AUTH planner $planner_key" COMPARE UNCLAIMED 'EXPLAIN e2' 'RANK last' >&3
-head -n 18 <&3
+printf '%s\n' "AUTH planner $planner_key" COMPARE UNCLAIMED 'EXPLAIN e2' 'RANK last' \
+  'VIEWS recency view-window=1d' >&3
+head -n 23 <&3
 kill $!
 ```
 ```text
@@ -47,6 +48,11 @@ OK 3
 total entries=3 unclaimed=1 credit=2000000
 1 banner credit=1000000 percent=50.0 invited=0
 1 poster credit=1000000 percent=50.0 invited=1000000
+OK 4
+total entries=3 unclaimed=2 credit=1000000
+dropped entries=1
+campaign poster clicked=0 viewed=0 plain=1333333 change=-1333333
+campaign banner clicked=1000000 viewed=0 plain=666667 change=333333
 ```
 
 `SENDER_KEYS` and `PLANNER_KEYS` hold `name:key` pairs, separated by commas. Make each key from 16
@@ -93,11 +99,12 @@ send one again.
 |-|-|
 | `RANK rule` | Each campaign's place, its credit, and the part that came through invitations. |
 | `COMPARE` | The credit that's `moved` between campaigns if one rule replaces another. For each campaign: the entries that it `claims` if it counts alone, its credit and place under each rule, and its `swing` from best rule to worst. |
+| `VIEWS rule` | What the three options about views do to `RANK`. After its `total` line, `dropped` counts the entries that are claimed only in the *plain* ranking, which has the other options but not those. For each campaign of that ranking: what its clicks and its views now earn, its `plain` credit, and the `change`. The lowest change comes first, and ties go by the names' bytes. |
 | `UNCLAIMED` | Unclaimed entries, 1,000 at a time. If the last line is `more after=ID`, ask again with that option. The reason is the first that fits: `old-view` (it would be claimed but for `view-window`), `word-of-mouth` (invited, with no ad behind it), `too-old` (reached before the window), `too-late` (reached after entering) or `no-contact`. |
 | `EXPLAIN entry-id` | The entry's steps, and what each earns under each rule. |
 | `BUSIEST` | The ten tokens that are named in the most saved events, as `token NAME events=N`. The most come first, and ties go by the names' bytes. An invitation counts once for each different token in it. It takes no options. |
 
-The other four reports take these:
+The other five reports take these:
 
 | Option | Meaning | For |
 |-|-|-|

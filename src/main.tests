@@ -296,6 +296,7 @@ fn snoop() -> List<Text> {
     EXPLAIN e1
     COMPARE
     RANK last
+    VIEWS last
     UNCLAIMED
     BUSIEST
     VIEW ann poster 2027-01-04T12:00:00Z
@@ -318,7 +319,7 @@ test "only a planner can tell what's saved, beyond that an entry id is taken" {
   )
   with_server(() => {
     expect send(secret).lines() == secret.lines().map(_ => "OK")
-    expect snoop() == ["ERR forbidden\n".repeat(5) + "OK\nOK\nOK\nERR conflict", "ERR bad-key"]
+    expect snoop() == ["ERR forbidden\n".repeat(6) + "OK\nOK\nOK\nERR conflict", "ERR bad-key"]
   })
 }
 
@@ -581,5 +582,92 @@ test "a friend's click sets aside the entrant's views, and other friends'" {
       invite ann dee 2027-01-02T00:00:00Z
       enter dee e6 2027-01-09T00:00:00Z unclaimed=0
       """
+  })
+}
+
+test "VIEWS shows what a discount does to each campaign" {
+  expected = """
+    OK 5
+    total entries=5 unclaimed=3 credit=2000000
+    dropped entries=2
+    campaign banner clicked=0 viewed=1000000 plain=3000000 change=-2000000
+    campaign video clicked=0 viewed=0 plain=1000000 change=-1000000
+    campaign poster clicked=1000000 viewed=0 plain=0 change=1000000
+    """
+  with_events(views_and_a_click, () => {
+    expect ask("VIEWS last view-window=1d prefer=clicks") == expected
+    expect send("CLICK bob search 2027-01-17T00:00:00Z") == "OK"
+    expect ask("VIEWS last view-window=1d prefer=clicks") == expected
+  })
+}
+
+test "with no discount, VIEWS shows no change" {
+  with_events(views_and_a_click, () => {
+    expect ask("VIEWS recency") == """
+      OK 5
+      total entries=5 unclaimed=1 credit=4000000
+      dropped entries=0
+      campaign banner clicked=0 viewed=3142857 plain=3142857 change=0
+      campaign poster clicked=285714 viewed=0 plain=285714 change=0
+      campaign video clicked=0 viewed=571429 plain=571429 change=0
+      """
+  })
+}
+
+test "a left-out token's click sets nothing aside, and is in neither of VIEWS's rankings" {
+  with_events(a_friends_click, () => {
+    expect ask("VIEWS recency prefer=clicks view-weight=25 without=ann") == """
+      OK 4
+      total entries=1 unclaimed=0 credit=1000000 left-out=0
+      dropped entries=0
+      campaign banner clicked=0 viewed=200000 plain=500000 change=-300000
+      campaign video clicked=0 viewed=800000 plain=500000 change=300000
+      """
+  })
+}
+
+test "VIEWS answers when there are no events, and a bad request is refused" {
+  with_server(() => {
+    expect ask("VIEWS first view-window=40d window=40d")
+      == "OK 2\ntotal entries=0 unclaimed=0 credit=0\ndropped entries=0"
+    for request in [
+      "COMPARE view-window=31d",
+      "COMPARE view-window=25h window=1d",
+      "COMPARE prefer=views",
+      "COMPARE view-weight=0",
+      "COMPARE view-weight=101",
+      "COMPARE view-weight=2.5",
+      "UNCLAIMED prefer=clicks",
+      "UNCLAIMED view-weight=50",
+      "BUSIEST view-window=1d",
+      "VIEWS last after=e1",
+    ] {
+      expect ask(request) == "ERR bad-option"
+    }
+
+    expect ask("VIEWS") == "ERR bad-arguments"
+    expect ask("VIEWS best") == "ERR bad-rule"
+    expect send("VIEWS last") == "ERR forbidden"
+  })
+}
+
+// Each visit is dropped, so one that only one of the rankings saw would upset the counts.
+test "both rankings of VIEWS see the same events while senders are at work" {
+  with_events(visit("cy"), () => {
+    (_, report) = simulate(
+      only: [],
+      () => tasks.all(
+        () => tasks.map(["ann", "bob"], name => send(visit(name), name)),
+        () => ask("VIEWS last view-window=1h"),
+      ),
+    )
+    expect [1, 2, 3].any(
+      n => report == """
+        OK 3
+        total entries={n} unclaimed={n} credit=0
+        dropped entries={n}
+        campaign poster clicked=0 viewed=0 plain={n}000000 change=-{n}000000
+        """
+    )
   })
 }

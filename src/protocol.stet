@@ -15,7 +15,7 @@ pub fn parse_sign_in(line: [u8]) -> (Role, Text)? {
 
 table role_for(command: Str) -> Role? {
   "VIEW" or "CLICK" or "INVITE" or "ENTER" => :sender
-  "EXPLAIN" or "RANK" or "COMPARE" or "UNCLAIMED" or "BUSIEST" => :planner
+  "EXPLAIN" or "RANK" or "VIEWS" or "COMPARE" or "UNCLAIMED" or "BUSIEST" => :planner
   else                                     => none
 }
 
@@ -74,6 +74,8 @@ pub fn parse_query(line: [u8]) -> Query {
     ["BUSIEST", ..] => (Question.busiest, parse_options(words[1..], []))
     ["RANK", rule, ..] =>
       (Question.rank(parse_rule(rule)), parse_options(words[2..], total_options))
+    ["VIEWS", rule, ..] =>
+      (Question.views(parse_rule(rule)), parse_options(words[2..], total_options))
     else => fail Rejection.bad_arguments
   }
 

@@ -92,7 +92,7 @@ expect parse_query("EXPLAIN e1 window=0s half-life=3h").options
   == Options { window: 0s, half_life: 3h }
 
 test "the view window can't be longer than the window, whichever is given first" {
-  command = each("COMPARE", "RANK last", "UNCLAIMED", "EXPLAIN e1")
+  command = each("COMPARE", "RANK last", "VIEWS last", "UNCLAIMED", "EXPLAIN e1")
   expect parse_query("{command} view-window=30d").options.views.max_age == 720h
   expect parse_query("{command} view-window=40d window=40d").options.views.max_age == 960h
   for options in [
@@ -106,7 +106,7 @@ test "the view window can't be longer than the window, whichever is given first"
 }
 
 test "a view's weight is any percentage from 1 to 100" {
-  command = each("COMPARE", "RANK last", "EXPLAIN e1")
+  command = each("COMPARE", "RANK last", "VIEWS last", "EXPLAIN e1")
   for percent in 1..=100 {
     expect parse_query("{command} view-weight={percent}").options.view_weight == percent
   }
@@ -155,7 +155,7 @@ test "a bad option is refused" {
 expect parse_query("COMPARE without=a,YQ==,a").options.without == Set.of([Token("a"), "YQ=="])
 
 test "a bad list of tokens is refused" {
-  command = each("COMPARE", "RANK last", "UNCLAIMED", "EXPLAIN e1")
+  command = each("COMPARE", "RANK last", "VIEWS last", "UNCLAIMED", "EXPLAIN e1")
   list = each(Text(""), ",", "a,", ",a", "a,,b", "a*b", "a, b", "a".repeat(129), "a without=b")
   expect parse_query("{command} without={list}") fails :bad_option
 }

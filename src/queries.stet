@@ -5,7 +5,7 @@ import ./journeys { ViewFilter, Window }
 
 pub data Query { question: Question, options: Options }
 
-pub type Question = explain(EntryId) | rank(Rule) | compare | unclaimed | busiest
+pub type Question = explain(EntryId) | rank(Rule) | views(Rule) | compare | unclaimed | busiest
 
 pub data Options {
   window: Window = 24h * 30,
@@ -17,6 +17,9 @@ pub data Options {
   after: EntryId? = none,       // where the previous page of a list ended
   without: Set<Token> = Set(),  // empty only if the option wasn't given
 }
+
+// The same options, with no discount on views.
+pub fn Options.plain(self) -> Options { Options { ..self, views: ViewFilter {}, view_weight: 100 } }
 
 // Whether a report includes the entry. Periods that meet have no entry in common.
 pub fn Options.covers(self, entry: Entry) -> Bool {

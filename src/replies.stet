@@ -2,6 +2,7 @@
 import time { Timestamp }
 import ./busiest
 import ./credit { Rule }
+import ./discount { Change, Effect }
 import ./events { Entry, EntryId }
 import ./journeys
 import ./queries { Options, Query }
@@ -18,6 +19,7 @@ pub fn answer(saved: State, query: Query) -> Text {
   lines = match query.question {
     :explain(id) => explanation(state, id, query.options)
     :rank(rule) => ranking(add_up(state, query.options), rule, query.options)
+    :views(rule) => change_list(discount.measure(state, rule, query.options), query.options)
     :unclaimed => unclaimed_list(unclaimed.find(state, query.options, page_size))
     :compare => comparison(add_up(state, query.options), query.options)
     :busiest => busiest_list(saved)
@@ -55,6 +57,21 @@ fn ranking(sums: Totals, rule: Rule, options: Options) -> List<Text> {
     earnings = sums.campaigns[campaign]
     lines.push(
       "{place} {campaign} {portion(earnings.credit(rule), sums)} invited={earnings.invited_credit(rule)}"
+    )
+  }
+
+  lines
+}
+
+fn change_list(effect: Effect, options: Options) -> List<Text> {
+  var lines: List<Text> = [
+    total_line(effect.discounted, options),
+    "dropped entries={effect.dropped}",
+  ]
+  for change in effect.changes {
+    Change { campaign, clicked, viewed, plain } = change
+    lines.push(
+      "campaign {campaign} clicked={clicked} viewed={viewed} plain={plain} change={change.amount()}"
     )
   }
 

@@ -1,14 +1,15 @@
 // Compares each line of the reports with a slow model that's written from README.md and
 // NOTES.md. The model borrows one thing from the real code: how the recency rule rounds its shares,
 // which model.tests checks in the same games.
+import arrays
 import random
 import time { Timestamp }
 import ./credit { Rule }
-import ./events { Campaign, Contact, Entry, EntryId, Event, Invitation, Token }
+import ./events { Campaign, Contact, ContactKind, Entry, EntryId, Event, Invitation, Token }
 import ./journeys
 import ./model
 import ./protocol
-import ./queries { Query, Question }
+import ./queries { Options, Query, Question }
 import ./replies
 import ./samples { Game, people, random_game, state_of }
 
@@ -116,6 +117,29 @@ test "COMPARE agrees with the model" (seed: u64) {
   expect ask(game, :compare) == reply_of(lines)
 }
 
+test "VIEWS agrees with the model" (seed: u64, rule: Rule) {
+  game = random_game(seed)
+  Options { window, half_life, from, before, .. } = game.options
+  plain = Ledger(Game { ..game, options: Options { window, half_life, from, before } })
+  ledger = Ledger(game)
+  dropped = ledger.unclaimed().count(entry => not plain.unclaimed().has(entry))
+  var lines: List<Text> = [ledger.total_line(), "dropped entries={dropped}"]
+
+  changes =
+    plain.campaigns().map(name => (ledger.credit(name, rule) - plain.credit(name, rule), name))
+  for (change, name) in changes.sorted() {
+    [clicked, viewed] = arrays.map([ContactKind.click, :view], kind => {
+      ledger.paid_to(name).filter(paid => paid.ad.kind == kind).sum(paid => paid.amounts[Int(rule)])
+    })
+
+    earned = "clicked={clicked} viewed={viewed} plain={plain.credit(name, rule)}"
+    lines.push("campaign {name} {earned} change={change}")
+  }
+
+  expect ask(game, :views(rule)) == reply_of(lines)
+  expect changes.sum(((change, _)) => change) == -1_000_000 * dropped
+}
+
 fn reason_for(game: Game, entry: Entry) -> Text {
   var unlimited = copy game.options
   unlimited.views.max_age = none
@@ -171,7 +195,7 @@ test "the order of arrival and repeats change no report" (seed: u64, rule: Rule)
   var resent = Game { ..game, history: game.history + game.history }, rng = random.new(seed)
   rng.shuffle(edit resent.history)
   explanations = game.entries().map(((id, _)) => Question.explain(id))
-  for question in explanations + [:rank(rule), :compare, :unclaimed] {
+  for question in explanations + [:rank(rule), :views(rule), :compare, :unclaimed] {
     expect ask(resent, question) == ask(game, question)
   }
 }
@@ -220,6 +244,7 @@ fn requests_for(game: Game) -> List<Text> {
     "RANK last",
     "RANK recency half-life=9m",
     "RANK recency view-weight=30",
+    "VIEWS recency prefer=clicks view-weight=30",
     "COMPARE",
     "COMPARE prefer=clicks",
     "UNCLAIMED",

@@ -11,12 +11,16 @@ pub type Earnings {
   pub readonly claims: Int = 0,  // the entries that it touched, and would claim if it counted alone
   credits: [Int; 3] = [0; 3],
   invited_credits: [Int; 3] = [0; 3],
+  clicked_credits: [Int; 3] = [0; 3],
 }
 
 pub fn Earnings.credit(self, rule: Rule) -> Int { @credits[Int(rule)] }
 
 // The part of the credit that came through invitations.
 pub fn Earnings.invited_credit(self, rule: Rule) -> Int { @invited_credits[Int(rule)] }
+
+// The part of the credit that clicks earned. Views earned the rest.
+pub fn Earnings.clicked_credit(self, rule: Rule) -> Int { @clicked_credits[Int(rule)] }
 
 // How much more it earns under its best rule than under its worst.
 pub fn Earnings.swing(self) -> Int {
@@ -243,11 +247,17 @@ fn pay(edit campaigns: Map<Campaign, Earnings>, rule: Rule, shares: [Share], ent
     edit earnings = campaigns.get_or_insert(share.contact.campaign, Earnings {})
     earnings.credits[Int(rule)] += share.amount
     if share.contact.token != entrant { earnings.invited_credits[Int(rule)] += share.amount }
+    if share.contact.kind is :click { earnings.clicked_credits[Int(rule)] += share.amount }
   }
 }
 
 // The credit that the campaigns have between them, which is the same under every rule.
 pub fn Totals.credit(self) -> Int { (@entries - @unclaimed) * entry_worth }
+
+// A campaign that isn't listed has earned nothing.
+pub fn Totals.earnings_of(self, name: Campaign) -> Earnings {
+  @campaigns.get(name) else Earnings {}
+}
 
 // Returns each campaign's place, best first. Campaigns that tie share a place, and go by name.
 pub fn Totals.ranking(self, rule: Rule) -> Map<Campaign, Int> {
