@@ -115,8 +115,6 @@ spec fn lead_onward(legs: [Leg]) -> Bool {
 // An invitation, and the position of the leg in which its guest got it.
 data Link { invitation: Invitation, guest_leg: Size }
 
-// If several chains of invitations lead to one step, it goes with the chain that reached the
-// entrant last.
 pub fn assemble(state: FilteredState, entry: Entry, window: Window, views: ViewFilter) -> Journey {
   claim result.entry == entry and result.window == window
 
@@ -129,6 +127,36 @@ pub fn assemble(state: FilteredState, entry: Entry, window: Window, views: ViewF
 
   // No credit can go to a left-out token's contacts, or through its invitations.
   claim every leg in result.legs { names_none_of(state.left_out, leg) }
+
+  // The search doesn't depend on the contacts that it finds, so dropping views afterward is the
+  // same as if they were absent.
+  var (legs, followed) = search(state, entry, window)
+  prove has_click(legs) == reach.has_click_behind(state, entry, window)
+  drop_views(edit legs, entry, views)
+  prove every leg in legs { is_behind_entry(leg, state, entry, window) }
+  prove every contact: Contact {
+    (any leg in legs { leg.has(contact) }) == reach.may_earn(state, entry, window, views, contact)
+  }
+
+  prove (any leg in legs { leg.steps.size > 0 })
+    == reach.can_be_claimed(state, entry, window, views)
+  add_invitations(edit legs, followed)
+  Journey { entry, window, legs }
+}
+
+// Returns the legs, with only contacts for steps, and the link that led to each leg but the first.
+// If several chains of invitations lead to one step, it goes with the chain that reached the
+// entrant last.
+fn search(state: FilteredState, entry: Entry, window: Window) -> (List<Leg>, List<Link>) {
+  claim result.0.size == result.1.size + 1 and are_disjoint(result.0)
+  claim every leg in result.0 { is_in_window(leg, entry, window) and owns_its_contacts(leg) }
+  claim every leg in result.0 { repeats_no_contact(leg) }
+  claim every leg in result.0 { is_behind_entry(leg, state, entry, window) }
+  claim every i in 0..result.1.size { result.1[i].guest_leg <= i }
+  claim every link in result.1 { state.has_invitation(link.invitation) }
+  claim every contact: Contact {
+    (any leg in result.0 { leg.has(contact) }) == reach.is_behind(state, entry, window, contact)
+  }
 
   lookback = Period { first: entry.at - window, last: entry.at }
   var legs: List<Leg> = [read_leg(state, entry.token, lookback)]
@@ -176,21 +204,7 @@ pub fn assemble(state: FilteredState, entry: Entry, window: Window, views: ViewF
   }
 
   proof search_is_complete(state, entry, window, covered_until)
-  prove every contact: Contact {
-    (any leg in legs { leg.has(contact) }) == reach.is_behind(state, entry, window, contact)
-  }
-
-  // The search doesn't depend on the contacts that it finds, so it's as if these views were absent.
-  if views.yields_to_clicks and legs.any(leg => leg.steps.any(step => step.is_click())) {
-    drop_views(edit legs, _ => true)
-  } else if views.max_age is some(max_age) {
-    drop_views(edit legs, at => entry.at - at > max_age)
-  }
-
-  prove (any leg in legs { leg.steps.size > 0 })
-    == reach.can_be_claimed(state, entry, window, views)
-  add_invitations(edit legs, followed)
-  Journey { entry, window, legs }
+  (legs, followed)
 }
 
 fn read_leg(state: FilteredState, token: Token, period: Period) -> Leg {
@@ -226,9 +240,32 @@ fn links_into(state: FilteredState, leg: Leg, position: Size) -> List<Link> {
     .map(invitation => Link { invitation, guest_leg: position })
 }
 
-fn drop_views(edit legs: List<Leg>, is_dropped: fn(Moment) -> Bool) {
-  for edit leg in legs {
-    leg.steps.retain(step => not (step.is_view() and is_dropped(step.at())))
+fn drop_views(edit legs: List<Leg>, entry: Entry, views: ViewFilter) {
+  claim cover_the_same(legs, old legs) and gain_only([], legs, old legs)
+  claim every i in 0..legs.size {
+    if repeats_no_contact((old legs)[i]) { repeats_no_contact(legs[i]) }
+  }
+
+  claim every i in 0..legs.size {
+    every ad: Contact {
+      legs[i].has(ad)
+        == ((old legs)[i].has(ad) and reach.passes(views, ad, entry, has_click(old legs)))
+    }
+  }
+
+  if views.yields_to_clicks and legs.any(leg => leg.steps.any(step => step.is_click())) {
+    for edit leg in legs { leg.steps.retain(step => not step.is_view()) }
+  } else if views.max_age is some(max_age) {
+    oldest = entry.at - max_age
+    for edit leg in legs {
+      leg.steps.retain(step => not step.is_view() or step.at() >= oldest)
+    }
+  }
+}
+
+spec fn has_click(legs: [Leg]) -> Bool {
+  any ad: Contact {
+    ad.kind is :click and any leg in legs { leg.has(ad) }
   }
 }
 

@@ -50,10 +50,14 @@ pub spec fn may_earn(
   views: ViewFilter,
   contact: Contact,
 ) -> Bool {
-  is_young = if views.max_age is some(max_age) { entry.at - max_age <= contact.at } else { true }
-  is_set_aside = views.yields_to_clicks and has_click_behind(state, entry, window)
   is_behind(state, entry, window, contact)
-    and (contact.kind is :click or (is_young and not is_set_aside))
+    and passes(views, contact, entry, has_click_behind(state, entry, window))
+}
+
+pub spec fn passes(views: ViewFilter, contact: Contact, entry: Entry, has_click: Bool) -> Bool {
+  is_too_old = views.max_age is some(max_age) and contact.at < entry.at - max_age
+  is_set_aside = views.yields_to_clicks and has_click
+  contact.kind is :click or not (is_too_old or is_set_aside)
 }
 
 pub spec fn can_be_claimed(

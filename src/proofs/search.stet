@@ -1,4 +1,4 @@
-// Why `assemble` finds just the contacts that reach.stet describes.
+// Why `search` finds just the contacts that reach.stet describes.
 part of journeys
 
 // ## It finds no others
