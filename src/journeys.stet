@@ -125,6 +125,24 @@ pub fn assemble(state: FilteredState, entry: Entry, window: Window, views: ViewF
 
   claim result.is_claimed() == reach.can_be_claimed(state, entry, window, views)
 
+  // No view is older than the view window, or competes with a click that's preferred.
+  claim every ad: Contact {
+    if result.has(ad) and ad.kind is :view {
+      entry.at - ad.at <= (views.max_age else window)
+        and not (views.yields_to_clicks and reach.has_click_behind(state, entry, window))
+    }
+  }
+
+  // A discount costs no click its place, and only a shorter view window can cost the entry its
+  // claim.
+  claim every ad: Contact {
+    if ad.kind is :click { result.has(ad) == reach.is_behind(state, entry, window, ad) }
+  }
+
+  claim if (views.max_age else window) >= window {
+    result.is_claimed() == any ad: Contact { reach.is_behind(state, entry, window, ad) }
+  }
+
   // No credit can go to a left-out token's contacts, or through its invitations.
   claim every leg in result.legs { names_none_of(state.left_out, leg) }
 

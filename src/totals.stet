@@ -45,15 +45,15 @@ pub type Totals {
     }
   }
 
-spec fn claims_of(campaigns: Map<Campaign, Earnings>, name: Campaign) -> Int {
+pub spec fn claims_of(campaigns: Map<Campaign, Earnings>, name: Campaign) -> Int {
   if campaigns.get(name) is some(earnings) { earnings.claims } else { 0 }
 }
 
-spec fn credit_of(campaigns: Map<Campaign, Earnings>, name: Campaign, rule: Rule) -> Int {
+pub spec fn credit_of(campaigns: Map<Campaign, Earnings>, name: Campaign, rule: Rule) -> Int {
   if campaigns.get(name) is some(earnings) { earnings.credit(rule) } else { 0 }
 }
 
-spec fn credit_in(campaigns: Map<Campaign, Earnings>, rule: Rule) -> Int {
+pub spec fn credit_in(campaigns: Map<Campaign, Earnings>, rule: Rule) -> Int {
   campaigns.values().sum(earnings => earnings.credit(rule))
 }
 
@@ -61,16 +61,16 @@ spec fn is_left_out(state: FilteredState, entry: Entry, options: Options) -> Boo
   is_in_period(entry, options) and state.left_out.has(entry.token)
 }
 
-spec fn is_included(state: FilteredState, entry: Entry, options: Options) -> Bool {
+pub spec fn is_included(state: FilteredState, entry: Entry, options: Options) -> Bool {
   is_in_period(entry, options) and not state.left_out.has(entry.token)
 }
 
-spec fn is_unclaimed(state: FilteredState, entry: Entry, options: Options) -> Bool {
+pub spec fn is_unclaimed(state: FilteredState, entry: Entry, options: Options) -> Bool {
   is_included(state, entry, options)
     and not reach.can_be_claimed(state, entry, options.window, options.views)
 }
 
-spec fn is_claimed_by(
+pub spec fn is_claimed_by(
   name: Campaign,
   state: FilteredState,
   entry: Entry,
