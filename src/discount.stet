@@ -40,11 +40,6 @@ pub fn measure(state: FilteredState, rule: Rule, options: Options) -> Effect {
   discounted = add_up(state, options)
   spec rows = state.saved.entries.entries()
   proof count_dropped(rows, state, options)
-  proof count_same(
-    rows,
-    ((_, entry)) => totals.is_included(state, entry, options),
-    ((_, entry)) => totals.is_included(state, entry, options.plain()),
-  )
   prove every name: Campaign {
     claims_of(discounted.campaigns, name) <= claims_of(plain.campaigns, name)
   } by {

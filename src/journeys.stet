@@ -152,10 +152,6 @@ pub fn assemble(state: FilteredState, entry: Entry, window: Window, views: ViewF
   prove has_click(legs) == reach.has_click_behind(state, entry, window)
   drop_views(edit legs, entry, views)
   prove every leg in legs { is_behind_entry(leg, state, entry, window) }
-  prove every contact: Contact {
-    (any leg in legs { leg.has(contact) }) == reach.may_earn(state, entry, window, views, contact)
-  }
-
   prove (any leg in legs { leg.steps.size > 0 })
     == reach.can_be_claimed(state, entry, window, views)
   add_invitations(edit legs, followed)

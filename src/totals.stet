@@ -61,7 +61,7 @@ spec fn is_left_out(state: FilteredState, entry: Entry, options: Options) -> Boo
   is_in_period(entry, options) and state.left_out.has(entry.token)
 }
 
-pub spec fn is_included(state: FilteredState, entry: Entry, options: Options) -> Bool {
+spec fn is_included(state: FilteredState, entry: Entry, options: Options) -> Bool {
   is_in_period(entry, options) and not state.left_out.has(entry.token)
 }
 
