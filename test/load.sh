@@ -66,5 +66,18 @@ diff <(ask 'RANK last' | tail -n 1) - <<< '3 radio credit=2000000 percent=0.0 in
 diff <(ask 'EXPLAIN circle' | grep -c '^invite') - <<< 99999
 diff <(ask 'EXPLAIN late' | grep -c 'recency=10$') - <<< 100000
 
+# The poster is too old for these windows. The view behind the circle is exactly two days old.
+diff <(ask 'VIEWS recency view-window=2d view-weight=25') - << 'END'
+total entries=200003 unclaimed=100001 credit=100002000000
+dropped entries=100000
+campaign poster clicked=0 viewed=0 plain=133333300000 change=-133333300000
+campaign radio clicked=0 viewed=2000000 plain=2000000 change=0
+campaign banner clicked=100000000000 viewed=0 plain=66666700000 change=33333300000
+END
+diff <(ask 'UNCLAIMED view-window=1d' | grep -c 'reason=old-view$') - <<< 999
+diff <(ask 'EXPLAIN circle view-window=1d') - <<< 'enter ring0 circle 2027-01-03T00:00:00Z unclaimed=1000000'
+diff <(ask 'RANK first prefer=clicks' | grep -c '^1 .* credit=100000000000 ') - <<< 2
+diff <(ask 'EXPLAIN late view-weight=99' | grep -c 'recency=10$') - <<< 100000
+
 kill "$pid"
 wait "$pid"

@@ -59,6 +59,7 @@ do
   expect_reply BUSIEST 'token _bot events=406002'
   expect_reply 'COMPARE without=_bot' "$total"
   expect_reply 'RANK recency without=_bot' "$total"
+  expect_reply 'VIEWS recency prefer=clicks without=_bot' "$total"
   expect_reply 'UNCLAIMED without=_bot' 'enter cy cy000000 2027-01-05T00:00:00Z reason=no-contact'
   expect_reply 'EXPLAIN ann000000 without=_bot' \
     'view bob poster 2027-01-01T00:00:00Z first=1000000 last=1000000 recency=1000000'
