@@ -145,18 +145,24 @@ and entries here are those that name none of them.
   negative. An unclaimed entry has no shares.
 - No share goes to a contact that's after the entry or before its window, however many invitations
   away it is.
-- An entry's steps have every contact that's *behind* it, and no other. That's a saved contact in its
-  window, made by the entrant or by someone from whom a chain of invitations then reached the entrant
-  in time. An entry is claimed exactly when a contact is behind it.
+- An entry's steps have every contact that *counts* for it, and no other. A contact is *behind* an entry
+  if it's saved, in its window, and made by the entrant or by someone from whom a chain of invitations
+  then reached the entrant in time. All of those count, except views that are older than the view
+  window and, with `prefer=clicks`, all views if a click is behind the entry. So those views earn
+  nothing, however many invitations away they are.
+- An entry is claimed exactly when a contact counts for it. Unless the view window is shorter than the
+  window, that's whenever one is behind it.
 - However people invite each other, no contact is in an entry's steps twice. Each share goes to one of
   those contacts, and none gets two. `first` pays one that no other is earlier than.
 - The totals behind `RANK` and `COMPARE` count each entry of the period once, and count as unclaimed
-  just those with no contact behind them. Under each rule, the campaigns' credit is exactly one entry's
+  just those for which no contact counts. Under each rule, the campaigns' credit is exactly one entry's
   worth for each of the rest.
+- In `VIEWS`, `dropped` is just the number of the period's entries that are unclaimed though a contact
+  is behind them, and is 0 without `view-window`. The changes add up to minus one entry's worth for each.
 - No step of an entry names a left-out token, so no share goes to its contacts or through its
   invitations. `left-out` is just the number of those tokens' entries in the period, and with `entries`
   it makes up all of the period's.
-- A campaign `claims` just the entries that one of its contacts is behind, and its credit is never more
+- A campaign `claims` just the entries that one of its contacts counts for, and its credit is never more
   than they're worth.
 - A page of `UNCLAIMED` holds the period's next unclaimed entries in order, with none skipped or
   repeated. If it leaves any out, it's full and gives the id to go on from. Each entry has the first
@@ -174,11 +180,12 @@ finish, and don't rule out one that panics or times out.
 and reports rest on that. Each write is also checked for altering or removing an event.
 
 **Only tested:**
-- Against a slow model, with varied entries, windows, half-lives and periods: which invitations are
-  steps, which contact `last` pays, how `recency` splits, and how ties are settled. Also every line of
-  the five reports, with each campaign's exact credit, `invited`, `moved`, `swing`, places and
-  percentages. That covers an entry's worth being 1,000,000, and a report's using the rule and
-  options that were asked for.
+- Against a slow model, with varied entries, windows, half-lives, periods and discounts: which
+  invitations are steps, which contact `last` pays, how `recency` splits, what `view-weight` does, and
+  how ties are settled. Also every line of the six reports, with each campaign's exact credit,
+  `invited`, `clicked`, `viewed`, `plain`, `moved`, `swing`, places and percentages. That covers an
+  entry's worth being 1,000,000, and a report's using the rule and options that were asked for.
+- That a report adds up while senders are at work, and both rankings of `VIEWS` see the same events.
 - That each line of a report with `without` is what it would be if those tokens' events had never been
   sent, apart from `left-out`. That covers its leaving out just the tokens that the request lists.
 - That repeats and the order of arrival change no report, and that an invitation which only closes a
@@ -199,6 +206,10 @@ and reports rest on that. Each write is also checked for altering or removing an
 - A report traces each entry afresh, so its time goes by all of its entries' steps together.
   `COMPARE` took 11 s on a circle of 4,000 bots who all entered, and would time out at about 13,000.
   Senders are still served meanwhile.
+- `VIEWS` makes two rankings in its two minutes, so it takes up to twice as long as `RANK`. So does
+  `UNCLAIMED` with `view-window`.
+- A view that's too old or set aside is still read if it's inside `window`. So to get past a flood of
+  views, shorten `window` or use `without`.
 - With `without`, a report first reads through the invitations, at about 0.2 s a million. Its list has
   to fit in the line's 1,024 bytes, so it can't name each of thousands of bots.
 - A report holds all of one entry's steps at once. With short names that's about 250 bytes each, or
