@@ -1,7 +1,6 @@
 // Compares each line of the reports with a slow model that's written from README.md and
 // NOTES.md. The model borrows one thing from the real code: how the recency rule rounds its shares,
 // which model.tests checks in the same games.
-import arrays
 import random
 import time { Timestamp }
 import ./credit { Rule }
@@ -50,6 +49,10 @@ fn Ledger.paid_to(self, name: Campaign) -> List<Payment> {
 
 fn Ledger.credit(self, name: Campaign, rule: Rule) -> Int {
   @paid_to(name).sum(paid => paid.amounts[Int(rule)])
+}
+
+fn Ledger.credit_from(self, kind: ContactKind, name: Campaign, rule: Rule) -> Int {
+  @paid_to(name).filter(paid => paid.ad.kind == kind).sum(paid => paid.amounts[Int(rule)])
 }
 
 fn Ledger.place(self, name: Campaign, rule: Rule) -> Int {
@@ -128,10 +131,8 @@ test "VIEWS agrees with the model" (seed: u64, rule: Rule) {
   changes =
     plain.campaigns().map(name => (ledger.credit(name, rule) - plain.credit(name, rule), name))
   for (change, name) in changes.sorted() {
-    [clicked, viewed] = arrays.map([ContactKind.click, :view], kind => {
-      ledger.paid_to(name).filter(paid => paid.ad.kind == kind).sum(paid => paid.amounts[Int(rule)])
-    })
-
+    clicked = ledger.credit_from(:click, name, rule)
+    viewed = ledger.credit_from(:view, name, rule)
     earned = "clicked={clicked} viewed={viewed} plain={plain.credit(name, rule)}"
     lines.push("campaign {name} {earned} change={change}")
   }
