@@ -99,7 +99,7 @@ send one again.
 |-|-|
 | `RANK rule` | Each campaign's place, its credit, and the part that came through invitations. |
 | `COMPARE` | The credit that's `moved` between campaigns if one rule replaces another. For each campaign: the entries that it `claims` if it counts alone, its credit and place under each rule, and its `swing` from best rule to worst. |
-| `VIEWS rule` | What the three options about views do to `RANK`. After its `total` line, `dropped` counts the entries that are claimed only in the *plain* ranking, which has the other options but not those. For each campaign of that ranking: what its clicks and its views now earn, its `plain` credit, and the `change`. The lowest change comes first, and ties go by the names' bytes. |
+| `VIEWS rule` | What `view-window`, `prefer` and `view-weight` do to `RANK`. After its `total` line, `dropped` counts the entries that are claimed only in the *plain* ranking, which has the other options but not those. For each campaign of that ranking: what its clicks and its views now earn, its `plain` credit, and the `change`. The lowest change comes first, and ties go by the names' bytes. |
 | `UNCLAIMED` | Unclaimed entries, 1,000 at a time. If the last line is `more after=ID`, ask again with that option. The reason is the first that fits: `old-view` (it would be claimed but for `view-window`), `word-of-mouth` (invited, with no ad behind it), `too-old` (reached before the window), `too-late` (reached after entering) or `no-contact`. |
 | `EXPLAIN entry-id` | The entry's steps, and what each earns under each rule. |
 | `BUSIEST` | The ten tokens that are named in the most saved events, as `token NAME events=N`. The most come first, and ties go by the names' bytes. An invitation counts once for each different token in it. It takes no options. |
