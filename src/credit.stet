@@ -1,6 +1,6 @@
 // Divides one entry's worth among the contacts in its journey, under each rule.
 import decimal
-import ./events { Contact }
+import ./events { Contact, Token }
 import ./journeys { Journey, Step }
 
 // Credit is counted in millionths of an entry.
@@ -14,6 +14,20 @@ pub type HalfLife = Duration where it > 0s
 // Under the recency rule, a view has this percentage of the weight that another step would.
 pub type ViewWeight = Int where 1 <= it <= 100
 
+// How many decimal places of an entry a share has. With all of them, it isn't rounded.
+pub const all_decimals = 6
+pub type Decimals = Int where 0 <= it <= all_decimals
+
+table unit_for(decimals: Decimals) -> Int {
+  0 => 1_000_000
+  1 => 100_000
+  2 => 10_000
+  3 => 1_000
+  4 => 100
+  5 => 10
+  6 => 1
+}
+
 pub data Share { contact: Contact, amount: Int }
 
 pub fn divide(
@@ -21,6 +35,7 @@ pub fn divide(
   rule: Rule,
   half_life: HalfLife,
   view_weight: ViewWeight,
+  decimals: Decimals,
 ) -> List<Share> {
   // The shares add up to exactly one entry's worth, unless no campaign can claim any.
   claim if journey.is_claimed() { total(result) == entry_worth } else { result.is_empty() }
@@ -41,7 +56,8 @@ pub fn divide(
   match rule {
     :first => [Share { contact: first_contact(journey), amount: entry_worth }]
     :last => [Share { contact: last_contact(journey), amount: entry_worth }]
-    :recency => divide_by_recency(journey, half_life, view_weight)
+    :recency =>
+      round(divide_by_recency(journey, half_life, view_weight), decimals, journey.entry.token)
   }
 }
 
@@ -159,4 +175,19 @@ fn weight(age: Duration, half_life: HalfLife) -> Int {
   halvings = age.float_seconds() / half_life.float_seconds()
   (F64(full_weight) * F64(0.5).pow(halvings)).round().to_int(0, full_weight)
     else panic("an age is never negative")
+}
+
+// Rounds each share down, and gives the units that are left to the largest remainders. Rounding
+// each to its nearest unit would change the total, and rounding leg by leg would let the errors add
+// up.
+fn round(take shares: List<Share>, decimals: Decimals, entrant: Token) -> List<Share> {
+  if decimals == all_decimals { return shares }
+
+  // If remainders tie, the share that comes first gets the unit.
+  shares.sort_by(share => (share.contact.token != entrant, Step.contact(share.contact).order()))
+  unit = unit_for(decimals)
+  units = decimal.split_by_weights(entry_worth / unit, shares.map(share => share.amount))
+    else panic("the shares add up to an entry's worth")
+  for i, edit share in shares { share.amount = units[i] * unit }
+  shares
 }

@@ -7,6 +7,7 @@ fn shares_of(
   rule: Rule,
   half_life: HalfLife = 24h,
   view_weight: ViewWeight = 100,
+  decimals: Decimals = 6,
 ) -> List<Text> {
   saved = state_of(history)
   journey = journeys.assemble(
@@ -15,7 +16,7 @@ fn shares_of(
     24h * 30,
     journeys.ViewFilter {},
   )
-  divide(journey, rule, half_life, view_weight)
+  divide(journey, rule, half_life, view_weight, decimals)
     .map(share => "{share.contact.campaign} {share.amount}")
     .sorted()
 }
@@ -124,4 +125,46 @@ test "if a view's remainder ties with a click's, the earlier step gets the lefto
     == ["a 833334", "b 83333", "c 83333"]
   expect shares_of(views[..] + [click("ann", "z", 20)], :recency, view_weight: 10)
     == ["b 83334", "c 83333", "z 833333"]
+}
+
+// ## Rounding
+
+test "each share goes to its nearest unit, if those add up to an entry" {
+  history = [view("ann", "a", 37), view("ann", "b", 38), click("ann", "c", 39)]
+  expect shares_of(history, :recency, decimals: 0) == ["a 0", "b 0", "c 1000000"]
+  expect shares_of(history, :recency, decimals: 1) == ["a 100000", "b 300000", "c 600000"]
+  expect shares_of(history, :recency, decimals: 4) == ["a 142900", "b 285700", "c 571400"]
+
+  rule = each(Rule.first, Rule.last)
+  expect shares_of(history, rule, decimals: each(0..6)) == shares_of(history, rule)
+}
+
+test "an entry is shared in full even if the nearest units add up to less or more" {
+  thirds = [view("ann", "a", 20), view("ann", "b", 20), view("ann", "c", 20)]
+  expect shares_of(thirds, :recency, decimals: 2) == ["a 340000", "b 330000", "c 330000"]
+  expect shares_of(thirds, :recency, decimals: 0) == ["a 1000000", "b 0", "c 0"]
+  expect shares_of(thirds[..2], :recency, decimals: 0) == ["a 1000000", "b 0"]
+}
+
+// The invitation has two thirds of the entry, but each of Bob's contacts has less than Ann's.
+test "friends' contacts are rounded along with the entrant's, and not by invitation" {
+  history = [
+    view("bob", "a", 20),
+    view("bob", "b", 20),
+    view("bob", "c", 20),
+    view("ann", "z", 30),
+    invite("bob", "ann", 31),
+  ]
+  expect shares_of(history, :recency, decimals: 0) == ["a 0", "b 0", "c 0", "z 1000000"]
+}
+
+test "in a tie, the entrant's contact is rounded up before a friend's, and then the earlier one" {
+  history = each<List<Event>>(
+    [view("bob", "a", 15), invite("bob", "ann", 20), click("ann", "z", 20)],
+    [view("bob", "a", 16), invite("bob", "ann", 20), view("cy", "z", 15), invite("cy", "ann", 20)],
+    [view("cy", "a", 16), invite("cy", "ann", 20), view("bob", "z", 15), invite("bob", "ann", 20)],
+    [click("ann", "a", 20), view("ann", "z", 20)],
+  )
+  expect shares_of(history, :recency) == ["a 500000", "z 500000"]
+  expect shares_of(history, :recency, decimals: 0) == ["a 0", "z 1000000"]
 }

@@ -117,7 +117,7 @@ fn time_of(step: Node) -> Moment {
 fn real_shares(history: [Event], rule: Rule) -> List<(Contact, Int)> {
   saved = state_of(history)
   journey = journeys.assemble(saved.without(Set()), entry, window, ViewFilter {})
-  credit.divide(journey, rule, 24h, 100).map(share => (share.contact, share.amount))
+  credit.divide(journey, rule, 24h, 100, 6).map(share => (share.contact, share.amount))
 }
 
 test "each rule agrees with the model" (seed: u64) {
@@ -167,10 +167,10 @@ test "each rule agrees with the model for any entry and any options" (seed: u64)
     steps = steps_of(game.history, entered, game.options)
     whole = ads_in(steps).map(contact => Share { contact, amount: 1_000_000 })
     by_time = whole.sorted_by(share => order_of(:contact(share.contact)))
-    expect credit.divide(journey, :first, half_life, view_weight) == by_time.first_items(1)
-    expect credit.divide(journey, :last, half_life, view_weight) == whole.first_items(1)
+    expect credit.divide(journey, :first, half_life, view_weight, 6) == by_time.first_items(1)
+    expect credit.divide(journey, :last, half_life, view_weight, 6) == whole.first_items(1)
 
-    shares = credit.divide(journey, :recency, half_life, view_weight)
+    shares = credit.divide(journey, :recency, half_life, view_weight, 6)
     expect shares.size == whole.size
     if not steps.is_empty() { expect_fair_split(steps, 1_000_000, game.options, shares) }
   }

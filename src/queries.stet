@@ -1,7 +1,7 @@
 // What planners ask.
-import ./credit { HalfLife, Rule, ViewWeight }
+import ./credit { all_decimals, Decimals, HalfLife, Rule, Share, ViewWeight }
 import ./events { Entry, EntryId, Token }
-import ./journeys { ViewFilter, Window }
+import ./journeys { Journey, ViewFilter, Window }
 
 pub data Query { question: Question, options: Options }
 
@@ -12,6 +12,7 @@ pub data Options {
   views: ViewFilter = ViewFilter {},
   half_life: HalfLife = 24h * 7,
   view_weight: ViewWeight = 100,
+  decimals: Decimals = all_decimals,
   from: Moment? = none,
   before: Moment? = none,
   after: EntryId? = none,       // where the previous page of a list ended
@@ -20,6 +21,11 @@ pub data Options {
 
 // The same options, with no discount on views.
 pub fn Options.plain(self) -> Options { Options { ..self, views: ViewFilter {}, view_weight: 100 } }
+
+// Every report gets an entry's shares from here, so that its figures agree with EXPLAIN's.
+pub fn Options.shares(self, journey: Journey, rule: Rule) -> List<Share> {
+  credit.divide(journey, rule, @half_life, @view_weight, @decimals)
+}
 
 // Whether a report includes the entry. Periods that meet have no entry in common.
 pub fn Options.covers(self, entry: Entry) -> Bool {

@@ -34,7 +34,7 @@ fn explanation(state: FilteredState, id: EntryId, options: Options) -> List<Text
   entry = state.entry(id) else fail Rejection.no_such_entry
   journey = journeys.assemble(state, entry, options.window, options.views)
   earnings = Map.of(Rule.all, rule => {
-    shares = credit.divide(journey, rule, options.half_life, options.view_weight)
+    shares = options.shares(journey, rule)
     (rule, Map.of(shares, share => (share.contact, share.amount)))
   })
 

@@ -18,7 +18,7 @@ data Payment { id: EntryId, ad: Contact, is_invited: Bool, amounts: [Int; 3] }
 fn payments_for(game: Game, id: EntryId, entry: Entry) -> List<Payment> {
   saved = state_of(game.history)
   journey = journeys.assemble(saved.without(Set()), entry, game.options.window, game.options.views)
-  shares = credit.divide(journey, :recency, game.options.half_life, game.options.view_weight)
+  shares = credit.divide(journey, :recency, game.options.half_life, game.options.view_weight, 6)
   ads = model.ads_in(model.steps_of(game.history, entry, game.options))
   by_time = ads.sorted_by(ad => model.order_of(:contact(ad)))
   ads.map(ad => {

@@ -1,5 +1,5 @@
 // Adds up the credit of many entries, by campaign and by rule.
-import ./credit { entry_worth, HalfLife, Rule, Share, ViewWeight }
+import ./credit { entry_worth, Rule, Share }
 import ./events { Campaign, Contact, Entry, EntryId, Token }
 import ./journeys { Journey }
 import ./queries { is_in_period, Options }
@@ -125,7 +125,7 @@ pub fn add_up(state: FilteredState, options: Options) -> Totals {
           == reach.can_claim(name, state, entry, options.window, options.views)
       }
 
-      totals.add(journey, options.half_life, options.view_weight)
+      totals.add(journey, options)
     } else {
       totals.left_out += 1
     }
@@ -139,7 +139,7 @@ spec fn is_in_journey(name: Campaign, journey: Journey) -> Bool {
   any contact: Contact { contact.campaign == name and journey.has(contact) }
 }
 
-fn Totals.add(edit self, journey: Journey, half_life: HalfLife, view_weight: ViewWeight) {
+fn Totals.add(edit self, journey: Journey, options: Options) {
   claim @entries == old @entries + 1 and @left_out == old @left_out
   claim @unclaimed == old @unclaimed + (if journey.is_claimed() { 0 } else { 1 })
   claim every name: Campaign {
@@ -175,7 +175,7 @@ fn Totals.add(edit self, journey: Journey, half_life: HalfLife, view_weight: Vie
       }
     }
 
-    shares = credit.divide(journey, rule, half_life, view_weight)
+    shares = options.shares(journey, rule)
     prove every name: Campaign {
       0 <= owed_to(name, shares) <= (if claimants.has(name) { entry_worth } else { 0 })
     }
