@@ -113,12 +113,19 @@ The other five reports take these:
 | `prefer=clicks` | Sets aside all of an entry's views if one of its steps is a click, the entrant's or a friend's. | all but `UNCLAIMED` |
 | `half-life=7d` | The half-life for `recency`. This is the default. | all but `UNCLAIMED` |
 | `view-weight=100` | A whole percentage from 1 to 100. `recency` multiplies each view's weight by it, whoever saw the view. This is the default. | all but `UNCLAIMED` |
+| `decimals=2` | How many decimal places of an entry a share has, as one digit from 0 to 6. The default is 6. | all but `UNCLAIMED` |
 | `from=TIME`, `before=TIME` | Only the entries that were made in that period. | all but `EXPLAIN` |
 | `without=TOKEN,TOKEN,…` | Leaves those tokens out of this one request. | all |
 
 If a view is too old or set aside, the entry is traced as if it were absent. So it doesn't show in
 `EXPLAIN`, add to `claims` or get its campaign listed, and an invitation that then leads to no contact
 is passed over. Clicks and invitations keep `window`, and their weights.
+
+With `decimals`, amounts are still in millionths, so `decimals=2` has a *unit* of 10000, and turns 285714
+into 290000. Each contact's share of each entry is rounded to its nearest unit, unless the entry's
+shares would then not add up. In that case, those closest to halfway go the other way, so three equal
+contacts get 340000, 330000 and 330000. Every figure in a report comes from the rounded shares. A contact
+whose share rounds to 0 is still a step.
 
 With `without`, the reply is what it would be if the tokens' views, clicks and entries were absent, and
 the invitations from or to them too. The `total` line then ends with `left-out=N`, the number of their

@@ -1,7 +1,7 @@
 // Parses the lines that clients send.
 import time
 import ./access { Role }
-import ./credit { HalfLife, Rule, ViewWeight }
+import ./credit { Decimals, HalfLife, Rule, ViewWeight }
 import ./events { Campaign, Contact, ContactKind, Entry, EntryId, Event, Invitation, Token }
 import ./journeys { Window }
 import ./queries { Options, Query, Question }
@@ -58,7 +58,7 @@ fn parse_contact(kind: ContactKind, token: Str, campaign: Str, at: Str) -> Conta
 // ## Planners
 
 const entry_options: List<Str> = [
-  "window", "view-window", "prefer", "half-life", "view-weight", "without",
+  "window", "view-window", "prefer", "half-life", "view-weight", "decimals", "without",
 ]
 
 const total_options: List<Str> = entry_options + ["from", "before"]
@@ -97,6 +97,7 @@ fn parse_options(words: [Str], allowed: [Str]) -> Options {
       "half-life" =>
         options.half_life = HalfLife.of(parse_duration(value)) else fail Rejection.bad_option
       "view-weight" => options.view_weight = parse_view_weight(value)
+      "decimals" => options.decimals = parse_decimals(value)
       "from" => options.from = parse_time(value)
       "before" => options.before = parse_time(value)
       "after" => options.after = parse_id(value)
@@ -140,6 +141,12 @@ fn parse_duration(word: Str) -> Duration {
 fn parse_view_weight(word: Str) -> ViewWeight {
   percent = word.to_u64() else fail Rejection.bad_option
   ViewWeight.of(percent) else fail Rejection.bad_option
+}
+
+fn parse_decimals(word: Str) -> Decimals {
+  if word.size != 1 { fail Rejection.bad_option }
+  digit = word.to_u64() else fail Rejection.bad_option
+  Decimals.of(digit) else fail Rejection.bad_option
 }
 
 fn parse_token_list(word: Str) -> Set<Token> {

@@ -115,6 +115,12 @@ test "a view's weight is any percentage from 1 to 100" {
 expect parse_query("UNCLAIMED prefer=clicks") fails :bad_option
 expect parse_query("UNCLAIMED view-weight=50") fails :bad_option
 
+test "a share can have from 0 to 6 decimals" {
+  command = each("COMPARE", "RANK last", "VIEWS last", "EXPLAIN e1")
+  decimals = each(0..=6)
+  expect parse_query("{command} decimals={decimals}").options.decimals == decimals
+}
+
 test "a bad option is refused" {
   option = each(
     "window",
@@ -147,6 +153,12 @@ test "a bad option is refused" {
     "view-weight=5%",
     "view-weight=18446744073709551615",
     "view-weight=100 view-weight=100",
+    "decimals",
+    "decimals=a",
+    "decimals=00",
+    "decimals=-0",
+    "decimals=2.0",
+    "decimals=6 decimals=6",
     "color=red",
   )
   expect parse_query("EXPLAIN e1 {option}") fails :bad_option
@@ -167,4 +179,5 @@ test "no line makes a parser panic" (line: List<u8>, value: Text) {
   _ = parse_query("EXPLAIN e1 window={value}") catch _ {}
   _ = parse_query("EXPLAIN e1 without={value}") catch _ {}
   _ = parse_query("EXPLAIN e1 view-weight={value}") catch _ {}
+  _ = parse_query("EXPLAIN e1 decimals={value}") catch _ {}
 }
