@@ -176,6 +176,50 @@ test "each rule agrees with the model for any entry and any options" (seed: u64)
   }
 }
 
+// Rounds each share to its nearest unit. Then, until they add up, it moves the one that's closest
+// to halfway.
+pub fn rounded(unrounded: [Share], decimals: Int, entrant: Token) -> List<Share> {
+  if unrounded.is_empty() { return [] }
+  unit = Int(10).pow(6 - decimals)
+  by_time = unrounded.sorted_by(share => order_of(:contact(share.contact)))
+  exact = by_time.filter(share => share.contact.token == entrant)
+    + by_time.filter(share => share.contact.token != entrant)
+
+  var amounts = exact.map(share => (share.amount + unit / 2) / unit * unit)
+  while amounts.sum() != 1_000_000 {
+    gains = List.filled_by(exact.size, i => (amounts[i] - exact[i].amount, i)).sorted()
+    if amounts.sum() < 1_000_000 {
+      amounts[gains[0].1] += unit
+    } else {
+      amounts[gains[gains.size - 1].1] -= unit
+    }
+  }
+
+  List.filled_by(exact.size, i => Share { contact: exact[i].contact, amount: amounts[i] })
+}
+
+test "rounding agrees with the model, and moving a unit brings no shares nearer" (seed: u64) {
+  game = random_game(seed)
+  saved = state_of(game.history)
+  for (_, entered) in game.entries() {
+    journey =
+      journeys.assemble(saved.without(Set()), entered, game.options.window, game.options.views)
+    unrounded = Options { ..game.options, decimals: 6 }.shares(journey, :recency)
+    exact = by_contact(unrounded)
+    for decimals in 0..=6 {
+      shares = by_contact(Options { ..game.options, decimals }.shares(journey, :recency))
+      expect shares == by_contact(rounded(unrounded, decimals, entered.token))
+
+      gains = shares.map((ad, amount) => amount - exact[ad])
+      expect gains.all(a => gains.all(b => a - b <= Int(10).pow(6 - decimals)))
+    }
+  }
+}
+
+fn by_contact(shares: [Share]) -> Map<Contact, Int> {
+  Map.of(shares, share => (share.contact, share.amount))
+}
+
 test "the order of arrival and repeats change no share" (seed: u64, rule: Rule) {
   history = random_history(seed)
   var resent = history + history, rng = random.new(seed)

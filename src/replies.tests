@@ -100,9 +100,10 @@ fn sum_of(reply: Str, word: Str, field: Str) -> Int {
 
 test "the four reports agree, and account for every entry" (seed: u64, rule: Rule) {
   history = random_history(seed) + people.map(person => enter(person, EntryId("{person}"), 8))
-  ranked = ask(history, "RANK {rule.name} window=5d")
-  compared = ask(history, "COMPARE window=5d")
-  explained = people.map(person => ask(history, "EXPLAIN {person} window=5d")).join("\n")
+  options = "window=5d" + each(Text(""), " decimals={seed % 7}")
+  ranked = ask(history, "RANK {rule.name} {options}")
+  compared = ask(history, "COMPARE {options}")
+  explained = people.map(person => ask(history, "EXPLAIN {person} {options}")).join("\n")
 
   for campaign in ["banner", "poster", "radio"] {
     earned = sum_of(explained, campaign, rule.name)

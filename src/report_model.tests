@@ -1,6 +1,6 @@
 // Compares each line of the reports with a slow model that's written from README.md and
-// NOTES.md. The model borrows one thing from the real code: how the recency rule rounds its shares,
-// which model.tests checks in the same games.
+// NOTES.md. The model borrows one thing from the real code: how the recency rule rounds its shares
+// to millionths, which model.tests checks in the same games.
 import random
 import time { Timestamp }
 import ./credit { Rule }
@@ -18,7 +18,8 @@ data Payment { id: EntryId, ad: Contact, is_invited: Bool, amounts: [Int; 3] }
 fn payments_for(game: Game, id: EntryId, entry: Entry) -> List<Payment> {
   saved = state_of(game.history)
   journey = journeys.assemble(saved.without(Set()), entry, game.options.window, game.options.views)
-  shares = credit.divide(journey, :recency, game.options.half_life, game.options.view_weight, 6)
+  unrounded = credit.divide(journey, :recency, game.options.half_life, game.options.view_weight, 6)
+  shares = model.rounded(unrounded, game.options.decimals, entry.token)
   ads = model.ads_in(model.steps_of(game.history, entry, game.options))
   by_time = ads.sorted_by(ad => model.order_of(:contact(ad)))
   ads.map(ad => {
@@ -122,8 +123,8 @@ test "COMPARE agrees with the model" (seed: u64) {
 
 test "VIEWS agrees with the model" (seed: u64, rule: Rule) {
   game = random_game(seed)
-  Options { window, half_life, from, before, .. } = game.options
-  plain = Ledger(Game { ..game, options: Options { window, half_life, from, before } })
+  Options { window, half_life, decimals, from, before, .. } = game.options
+  plain = Ledger(Game { ..game, options: Options { window, half_life, decimals, from, before } })
   ledger = Ledger(game)
   dropped = ledger.unclaimed().count(entry => not plain.unclaimed().has(entry))
   var lines: List<Text> = [ledger.total_line(), "dropped entries={dropped}"]
@@ -248,6 +249,7 @@ fn requests_for(game: Game) -> List<Text> {
     "VIEWS recency prefer=clicks view-weight=30",
     "COMPARE",
     "COMPARE prefer=clicks",
+    "COMPARE decimals=0",
     "UNCLAIMED",
     "UNCLAIMED after=e3",
   ]

@@ -105,6 +105,7 @@ pub fn random_game(seed: u64) -> Game {
     from: if rng.below(3) == 0 { min(a, b) } else { none },
     before: if rng.below(3) == 0 { max(a, b) } else { none },
     view_weight: pick([100, 100, 1, 25, 1 + rng.below(100)], edit rng),
+    decimals: pick([6, rng.below(6)], edit rng),
   }
 
   Game { history, options }
