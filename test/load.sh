@@ -79,5 +79,15 @@ diff <(ask 'EXPLAIN circle view-window=1d') - <<< 'enter ring0 circle 2027-01-03
 diff <(ask 'RANK first prefer=clicks' | grep -c '^1 .* credit=100000000000 ') - <<< 2
 diff <(ask 'EXPLAIN late view-weight=99' | grep -c 'recency=10$') - <<< 100000
 
+# Each of the bot's views is worth far less than a unit, and yet its entry is shared in full.
+diff <(ask 'RANK recency decimals=1') - << 'END'
+total entries=200003 unclaimed=1 credit=200002000000
+1 poster credit=130000000000 percent=65.0 invited=100000000000
+2 banner credit=70000000000 percent=35.0 invited=0
+3 radio credit=2000000 percent=0.0 invited=1000000
+END
+diff <(ask 'EXPLAIN late decimals=2' | grep -c 'recency=10000$') - <<< 100
+diff <(ask 'EXPLAIN late decimals=0' | grep -c 'recency=0$') - <<< 99999
+
 kill "$pid"
 wait "$pid"
