@@ -1,4 +1,6 @@
 // Divides one entry's worth among the contacts in its journey, under each rule.
+part proofs/rounding
+
 import decimal
 import ./events { Contact, Token }
 import ./journeys { Journey, Step }
@@ -28,6 +30,8 @@ table unit_for(decimals: Decimals) -> Int {
   6 => 1
 }
 
+claim every decimals: Decimals { unit_for(decimals) * Int(10).pow(decimals) == entry_worth }
+
 pub data Share { contact: Contact, amount: Int }
 
 pub fn divide(
@@ -46,6 +50,9 @@ pub fn divide(
   // Each share goes to one of the journey's contacts, and no contact gets two.
   claim every share in result { journey.has(share.contact) }
   claim result.all_distinct(share => share.contact)
+
+  // Each share is a whole number of units.
+  claim every share in result { share.amount % unit_for(decimals) == 0 }
 
   // Under the first rule, no contact came before the one that's paid.
   claim if rule is :first {
@@ -181,13 +188,44 @@ fn weight(age: Duration, half_life: HalfLife) -> Int {
 // each to its nearest unit would change the total, and rounding leg by leg would let the errors add
 // up.
 fn round(take shares: List<Share>, decimals: Decimals, entrant: Token) -> List<Share> {
+  proved require total(shares) == entry_worth and shares.all_distinct(share => share.contact)
+  proved require every share in shares { share.amount >= 0 }
+  claim total(result) == entry_worth and result.all_distinct(share => share.contact)
+  claim every share in result { share.amount >= 0 and share.amount % unit_for(decimals) == 0 }
+  claim are_close(result, old shares, unit_for(decimals))
+
   if decimals == all_decimals { return shares }
 
   // If remainders tie, the share that comes first gets the unit.
   shares.sort_by(share => (share.contact.token != entrant, Step.contact(share.contact).order()))
-  unit = unit_for(decimals)
-  units = decimal.split_by_weights(entry_worth / unit, shares.map(share => share.amount))
-    else panic("the shares add up to an entry's worth")
-  for i, edit share in shares { share.amount = units[i] * unit }
+  amounts = round_amounts(shares.map(share => share.amount), decimals)
+  spec unrounded = shares
+  for i, edit share in shares {
+    invariant shares.size == unrounded.size
+    invariant every j in 0..shares.size { shares[j].contact == unrounded[j].contact }
+    invariant every j in 0..i { shares[j].amount == amounts[j] }
+
+    share.amount = amounts[i]
+  }
+
+  prove shares.map(share => share.amount) == amounts
+  prove every i in 0..shares.size { is_close(shares[i], unrounded[i], unit_for(decimals)) }
+  prove are_close(shares, unrounded, unit_for(decimals))
+  proof permutation_has_same_items(unrounded, old shares)
   shares
+}
+
+fn round_amounts(amounts: [Int], decimals: Decimals) -> List<Int> {
+  proved require amounts.sum() == entry_worth
+  claim result.size == amounts.size and result.sum() == entry_worth
+  claim every i, amount in result {
+    amount >= 0
+      and amount % unit_for(decimals) == 0
+      and -unit_for(decimals) < amount - amounts[i] < unit_for(decimals)
+  }
+
+  unit = unit_for(decimals)
+  counts = decimal.split_by_weights(entry_worth / unit, amounts) else panic("no share is negative")
+  proof sum_scaled(counts, unit, count => count, count => count * unit)
+  counts.map(count => count * unit)
 }

@@ -97,8 +97,44 @@ spec fn Totals.counts(
     }
 }
 
+// The shares that EXPLAIN shows for the entry. Only claims use this. It's optional so that they can
+// add it up without knowing that every call returns.
+fn explained(state: FilteredState, entry: Entry, rule: Rule, options: Options) -> List<Share>? {
+  options.shares(journeys.assemble(state, entry, options.window, options.views), rule)
+}
+
+spec fn earned_by(
+  name: Campaign,
+  rule: Rule,
+  state: FilteredState,
+  entry: Entry,
+  options: Options,
+) -> Int {
+  if is_included(state, entry, options) and explained(state, entry, rule, options) is some(shares) {
+    owed_to(name, shares)
+  } else {
+    0
+  }
+}
+
+// Each campaign's credit is the sum of its shares of the report's entries.
+spec fn Totals.sums_shares(
+  self,
+  rows: [(EntryId, Entry)],
+  state: FilteredState,
+  options: Options,
+) -> Bool {
+  every name: Campaign {
+    every rule: Rule {
+      credit_of(@campaigns, name, rule)
+        == rows.sum(((_, entry)) => earned_by(name, rule, state, entry, options))
+    }
+  }
+}
+
 pub fn add_up(state: FilteredState, options: Options) -> Totals {
   claim result.counts(state.saved.entries.entries(), state, options)
+  claim result.sums_shares(state.saved.entries.entries(), state, options)
 
   // Whoever is left out, no entry of the period is lost or counted twice.
   claim result.entries + result.left_out
@@ -110,6 +146,7 @@ pub fn add_up(state: FilteredState, options: Options) -> Totals {
   for row in state.saved.entries.all() {
     invariant every i in 0..rows.size { _rest.rows_left().has(rows[i].0) == (i >= done) }
     invariant totals.counts(rows[..done], state, options)
+    invariant totals.sums_shares(rows[..done], state, options)
 
     // The walk goes through `rows` in order.
     entry = row.value()
@@ -148,6 +185,13 @@ fn Totals.add(edit self, journey: Journey, options: Options) {
         + Int(journey.is_claimed() and is_in_journey(name, journey))
   }
 
+  claim every name: Campaign {
+    every rule: Rule {
+      credit_of(@campaigns, name, rule)
+        == credit_of(old @campaigns, name, rule) + owed_to(name, options.shares(journey, rule))
+    }
+  }
+
   @entries += 1
   if not journey.is_claimed() {
     @unclaimed += 1
@@ -172,6 +216,14 @@ fn Totals.add(edit self, journey: Journey, options: Options) {
         0
           <= credit_of(@campaigns, name, other) - credit_of(old @campaigns, name, other)
           <= (if claimants.has(name) and Int(other) < done { entry_worth } else { 0 })
+      }
+    }
+
+    invariant every name: Campaign {
+      every other: Rule {
+        credit_of(@campaigns, name, other)
+          == credit_of(old @campaigns, name, other)
+            + (if Int(other) < done { owed_to(name, options.shares(journey, other)) } else { 0 })
       }
     }
 
