@@ -150,6 +150,9 @@ visitors share makes the reports time out, find it with `BUSIEST`, and ask for `
 and entries here are those that name none of them.
 - Under every rule, a claimed entry's shares add up to exactly one entry's worth, and none is
   negative. An unclaimed entry has no shares.
+- With `decimals`, every share is a multiple of the unit. The same contacts have shares as without it,
+  and each is less than one unit from its unrounded share, however many invitations away the contact
+  is. Under `first` and `last`, no share changes.
 - No share goes to a contact that's after the entry or before its window, however many invitations
   away it is.
 - An entry's steps have every contact that *counts* for it, and no other. A contact is *behind* an entry
@@ -164,6 +167,9 @@ and entries here are those that name none of them.
 - The totals behind `RANK` and `COMPARE` count each entry of the period once, and count as unclaimed
   just those for which no contact counts. Under each rule, the campaigns' credit is exactly one entry's
   worth for each of the rest.
+- In those totals, a campaign's credit under each rule is the sum of its shares of the report's entries,
+  as they're worked out for `EXPLAIN` with the same options. That the replies print those numbers is
+  only tested.
 - In `VIEWS`, `dropped` is just the number of the period's entries that are unclaimed though a contact
   is behind them, and is 0 without `view-window`. The changes add up to minus one entry's worth for each.
 - No step of an entry names a left-out token, so no share goes to its contacts or through its
@@ -187,9 +193,10 @@ finish, and don't rule out one that panics or times out.
 and reports rest on that. Each write is also checked for altering or removing an event.
 
 **Only tested:**
-- Against a slow model, with varied entries, windows, half-lives, periods and discounts: which
-  invitations are steps, which contact `last` pays, how `recency` splits, what `view-weight` does, and
-  how ties are settled. Also every line of the six reports, with each campaign's exact credit,
+- Against a slow model, with varied entries, windows, half-lives, periods, discounts and decimals: which
+  invitations are steps, which contact `last` pays, how `recency` splits, what `view-weight` does, which
+  shares `decimals` rounds up, that no other rounding which adds up is nearer, and how ties are settled.
+  Also every line of the six reports, with each campaign's exact credit,
   `invited`, `clicked`, `viewed`, `plain`, `moved`, `swing`, places and percentages. That covers an
   entry's worth being 1,000,000, and a report's using the rule and options that were asked for.
 - That a report adds up while senders are at work, and both rankings of `VIEWS` see the same events.
