@@ -146,59 +146,66 @@ visitors share makes the reports time out, find it with `BUSIEST`, and ask for `
 | `failed` | The report met a bug in the server, whose log says where. |
 
 ## What's proved, and what isn't
-**Proved,** for any saved events and any options. Where tokens are left out, the contacts, invitations
-and entries here are those that name none of them.
+**Proved,** for any saved events and any options. With `without`, the contacts, invitations and entries
+here are those that name no left-out token.
+
+Which contacts count:
+- A contact is *behind* an entry if it's in the entry's window, and is the entrant's or a friend's. A
+  friend's contact has to be followed, in order of time, by a chain of invitations that reaches the
+  entrant by the time of the entry.
+- Every contact behind an entry *counts*, except views that are older than the view window. With
+  `prefer=clicks`, no view counts if a click is behind the entry.
+- An entry's steps have every contact that counts, and no other. None is there twice, however people
+  invite each other.
+- An entry is claimed exactly when a contact counts for it. So of the discounts on views, only
+  `view-window` can make an entry unclaimed.
+- No step names a left-out token, so no share goes to its contacts or through its invitations.
+
+Shares:
 - Under every rule, a claimed entry's shares add up to exactly one entry's worth, and none is
   negative. An unclaimed entry has no shares.
-- With `decimals`, every share is a multiple of the unit. The same contacts have shares as without it,
-  and each is less than one unit from its unrounded share, however many invitations away the contact
-  is. Under `first` and `last`, no share changes.
-- No share goes to a contact that's after the entry or before its window, however many invitations
-  away it is.
-- An entry's steps have every contact that *counts* for it, and no other. A contact is *behind* an entry
-  if it's saved, in its window, and made by the entrant or by someone from whom a chain of invitations
-  then reached the entrant in time. All of those count, except views that are older than the view
-  window and, with `prefer=clicks`, all views if a click is behind the entry. So those views earn
-  nothing, however many invitations away they are.
-- An entry is claimed exactly when a contact counts for it. Unless the view window is shorter than the
-  window, that's whenever one is behind it.
-- However people invite each other, no contact is in an entry's steps twice. Each share goes to one of
-  those contacts, and none gets two. `first` pays one that no other is earlier than.
-- The totals behind `RANK` and `COMPARE` count each entry of the period once, and count as unclaimed
-  just those for which no contact counts. Under each rule, the campaigns' credit is exactly one entry's
-  worth for each of the rest.
-- In those totals, a campaign's credit under each rule is the sum of its shares of the report's entries,
-  as they're worked out for `EXPLAIN` with the same options. That the replies print those numbers is
-  only tested.
-- In `VIEWS`, `dropped` is just the number of the period's entries that are unclaimed though a contact
-  is behind them, and is 0 without `view-window`. The changes add up to minus one entry's worth for each.
-- No step of an entry names a left-out token, so no share goes to its contacts or through its
-  invitations. `left-out` is just the number of those tokens' entries in the period, and with `entries`
-  it makes up all of the period's.
+- Only a contact that counts gets a share, and none gets two. So a contact after the entry or before its
+  window earns nothing, however many invitations away it is.
+- `first` pays the earliest contact that counts, or one that ties for earliest.
+- With `decimals`, the same contacts have shares as without it. Each share is a multiple of the unit, and
+  is less than one unit from its unrounded share. Under `first` and `last`, no share changes. That bound
+  is for one contact, and not for a campaign: many small shares can all round down, so a campaign's credit
+  can move far enough to reverse a ranking.
+
+Reports:
+- `RANK` and `COMPARE` count each entry of the period once, as claimed, unclaimed or left out. Under each
+  rule, the campaigns' credit adds up to exactly one entry's worth for each claimed entry.
+- A campaign's credit is the sum of its shares of the report's entries, with the same options.
 - A campaign `claims` just the entries that one of its contacts counts for, and its credit is never more
   than they're worth.
+- In `VIEWS`, `dropped` is the number of the period's entries that are unclaimed though a contact is
+  behind them, and is 0 without `view-window`. The changes add up to minus one entry's worth for each.
 - A page of `UNCLAIMED` holds the period's next unclaimed entries in order, with none skipped or
-  repeated. If it leaves any out, it's full and gives the id to go on from. Each entry has the first
-  reason that fits.
-- Adding an event adds that event and no other, and is refused only if its entry id belongs to another
-  entry. No change alters or removes a saved event.
-- No code saves events except for a connection that has passed the key check as a sender, or reads them
-  outside a save except for one that has passed it as a planner. Each check is against that role's keys.
+  repeated. If more follow, it's full and gives the id to go on from. Each entry has the first reason
+  that fits.
 
-The proofs stop at the parsed request on one side, and at the numbers behind a reply on the other. They
-assume that Stet's store and its comparison of keys work as documented. They cover the reports that
-finish, and don't rule out one that panics or times out.
+Events and keys:
+- Adding an event adds that event and no other. The only rule that refuses a well-formed event is
+  `conflict`, though saving it can still fail. No change alters or removes a saved event.
+- Only a connection that has given a sender's key can save events. Apart from what a save looks up, only
+  one that has given a planner's key can read them.
 
-**Checked at run time:** that a period's lookup finds no other person's events. The proofs about steps, shares
-and reports rest on that. Each write is also checked for altering or removing an event.
+The proofs cover the numbers behind a reply. Reading a request, handing on its rule and options, and
+printing the reply are only tested, so it's tests that show that `EXPLAIN` prints the shares that `RANK`
+adds up. The proofs assume that Stet's store and its comparison of keys work as documented. They cover the
+reports that finish, and don't rule out one that panics or times out.
+
+**Checked at run time:** that looking up one person's events finds nobody else's. The proofs about steps,
+shares and reports rest on that. Each write is also checked for altering or removing an event.
 
 **Only tested:**
-- Against a slow model, with varied entries, windows, half-lives, periods, discounts and decimals: which
-  invitations are steps, which contact `last` pays, how `recency` splits, what `view-weight` does, which
-  shares `decimals` rounds up, that no other rounding which adds up is nearer, and how ties are settled.
-  Also every line of the six reports, with each campaign's exact credit,
-  `invited`, `clicked`, `viewed`, `plain`, `moved`, `swing`, places and percentages. That covers an
-  entry's worth being 1,000,000, and a report's using the rule and options that were asked for.
+- Who gets how much, against a slow model with varied entries and options: which invitations are steps,
+  which contact `last` pays, how `recency` splits, what `view-weight` does, and how ties are settled.
+- Against the same model, which shares `decimals` rounds up, and that no other rounding which adds up is
+  nearer.
+- Every line of the six reports, against a slow model too. That covers an entry's worth being 1,000,000,
+  and each campaign's exact credit, `invited`, `clicked`, `viewed`, `plain`, `moved`, `swing`, places and
+  percentages.
 - That a report adds up while senders are at work, and both rankings of `VIEWS` see the same events.
 - That each line of a report with `without` is what it would be if those tokens' events had never been
   sent, apart from `left-out`. That covers its leaving out just the tokens that the request lists.
