@@ -44,3 +44,67 @@ None of these breaks a written rule, but each could hurt a user. The worst comes
    to ask for less, but `BUSIEST` takes no options. Is raising the limit enough of a remedy?
 8. **Wrong keys of 16 bytes aren't slowed,** as README.md says. One local client tried 12,000 a second.
    Is it enough to tell operators to use random keys?
+
+## 2027-01-08, at a519d8b: two bugs
+
+### What was tried
+All of it was on the built server, and went where the review above hadn't.
+- **Rules.** 12,000 `EXPLAIN` replies against a separate model with 120 digits, at ages that aren't whole
+  half-lives, with offsets, microseconds and a restart in each game. Also `RANK`'s sums, and `UNCLAIMED`
+  with `after`. They all agreed. Ties that were built on purpose didn't (bug 2).
+- **Size.** Games of honest players who invite each other (bug 1), a million campaigns, and an entry with
+  three million steps. No sender waited more than 0.4 s during those last two.
+- **Connections.** The real idle limits, lines split across packets, CRLF, half-closes, a line that's too
+  long among 220,000, names that look like options or HTTP, large replies that go unread under a memory
+  limit, and a shutdown with requests queued.
+- **Saving.** Restarts with memory full, five signals, ten copies of the folder while a sender wrote, and
+  moving one folder between this build and ea7748f's. No confirmed entry was lost. On 900,000 events, both
+  builds gave the same replies without `decimals`, about as fast.
+
+### Bugs
+1. **`UNCLAIMED` times out on a small game with no bots, where every entrant saw an ad.** 5,000 players
+   each see an ad and enter, once a day for four weeks. Every other day or so each invites a friend, mostly
+   from their own group of 25. That's about 350,000 events:
+
+       awk 'BEGIN { srand(1); for (d = 1; d <= 28; d++) for (p = 0; p < 5000; p++) {
+         t = sprintf("2027-01-%02dT%02d:", d, rand() * 24)
+         print "VIEW p" p " c" p % 10, t "00:00Z"
+         print "ENTER p" p " e" p "-" d, t "05:00Z"
+         friend = rand() < 0.8 ? p - p % 25 + int(rand() * 25) : int(rand() * 5000)
+         if (rand() < 0.5) print "INVITE p" p " p" friend, t "10:00Z" } }'
+
+   - Right answer: `OK 0`, in seconds, since each entrant's own view is five minutes old. `UNCLAIMED
+     window=1h` says so in 0.3 s, and a longer window can't make an entry unclaimed.
+   - What it did: `UNCLAIMED` gave `ERR timed-out` after two minutes. So did the last day alone, with
+     `from=2027-01-28T00:00:00Z`.
+
+   README.md says that time goes by the entries' steps, but this report prints no step. Its only examples
+   are bots and floods, and here the busiest token has 102 events, so there's nobody to leave out.
+
+2. **With `view-weight`, a tie's leftover unit can go to the later step.** It's one millionth, but
+   `decimals` can make it a tenth of an entry, and it swaps two places.
+
+       CLICK ann poster 2027-01-01T00:00:00Z
+       VIEW ann banner 2027-01-08T00:00:00Z
+       VIEW ann video 2027-01-14T00:00:00Z
+       ENTER ann e1 2027-01-14T00:00:00Z
+
+   - Right answer: `EXPLAIN e1 view-weight=50` gives poster `recency=262368` and banner 262367. The click
+     is exactly one half-life older than a view of half its weight, so both are due 262367.52…, and NOTES.md
+     gives a tie to the earlier step. `RANK recency view-weight=50 decimals=1` then has poster second with
+     300000, and banner third with 200000.
+   - What it did: poster got 262367 and banner 262368. That ranking had banner second with 300000, and
+     poster third with 200000.
+
+   With the last two events on each day from January 9 to 29, it went wrong on the 14th, 23rd and 28th.
+
+### For the owner to decide
+1. **A popular game can't be ranked at the default window.** On bug 1's events, `RANK last` times out too,
+   and one entry of the last day has 39,000 steps. `RANK last` and `COMPARE` also do if 20,000 players each
+   enter once and invite ten others at random, though 50,000 who each invite five take 7 s. `window=7d`
+   gets an answer, but to another question. This is the limit that README.md gives, reached with no bots.
+   Should such a game be supported, or should README.md warn of it?
+2. **Which of two steps at one moment is "earlier" in a tie?** NOTES.md puts views before clicks, but a
+   leftover unit goes by name alone. With a click on `a` and views of `b` and `c` at one moment, `EXPLAIN`
+   lists `a` last and gives it 333334, or the whole entry at `decimals=0`. A test expects that order, so
+   it looks deliberate. Should NOTES.md say so?
