@@ -685,6 +685,10 @@ const uneven_shares = """
   ENTER cy e3 2027-01-15T00:00:00Z
   """
 
+fn recency_shares(explanation: Str) -> List<Int> {
+  explanation.words().filter_map(word => word.strip_prefix("recency=")?.to_int())
+}
+
 test "an entry's shares are rounded, unless they have all six decimals" {
   with_events(uneven_shares, () => {
     expect ask("EXPLAIN e1 decimals=2") == """
@@ -696,8 +700,7 @@ test "an entry's shares are rounded, unless they have all six decimals" {
       """
 
     unrounded = ask("EXPLAIN e1")
-    expect unrounded.words().filter_map(word => word.strip_prefix("recency=")?.to_int())
-      == [142_857, 285_714, 571_429]
+    expect recency_shares(unrounded) == [142_857, 285_714, 571_429]
     expect ask("EXPLAIN e1 decimals=6") == unrounded
   })
 }
@@ -711,6 +714,68 @@ test "a friend's shares are rounded too" {
       click ann poster 2027-01-08T00:00:00Z first=0 last=0 recency=222000
       click bob search 2027-01-15T00:00:00Z first=0 last=1000000 recency=667000
       enter bob e2 2027-01-15T00:00:00Z unclaimed=0
+      """
+  })
+}
+
+test "a campaign with many small shares keeps its part of the entry" {
+  times = List.filled_by(301, i => "2027-01-01T{(i / 60).zero_pad(2)}:{(i % 60).zero_pad(2)}:00Z")
+  views = List.filled_by(300, i => "VIEW ann {if i < 200 { "banner" } else { "video" }} {times[i]}")
+  with_events(views.join("\n") + "\nENTER ann e1 {times[300]}", () => {
+    expect ask("RANK recency") == """
+      OK 3
+      total entries=1 unclaimed=0 credit=1000000
+      1 banner credit=664373 percent=66.4 invited=0
+      2 video credit=335627 percent=33.6 invited=0
+      """
+    expect ask("RANK recency decimals=2") == """
+      OK 3
+      total entries=1 unclaimed=0 credit=1000000
+      1 banner credit=660000 percent=66.0 invited=0
+      2 video credit=340000 percent=34.0 invited=0
+      """
+    expect recency_shares(ask("EXPLAIN e1 decimals=2"))
+      == List.filled_by(300, i => if 134 <= i < 200 or i >= 266 { 10_000 } else { 0 })
+  })
+}
+
+test "a friend's contacts belong to their campaign's part" {
+  lines = """
+    VIEW ann banner 2027-01-01T00:00:00Z
+    CLICK ann banner 2027-01-01T00:00:00Z
+    VIEW bob banner 2027-01-01T00:00:00Z
+    INVITE ann bob 2027-01-08T00:00:00Z
+    VIEW bob video 2027-01-08T00:00:00Z
+    ENTER bob e1 2027-01-08T00:00:00Z
+    """
+  with_events(lines, () => {
+    expect recency_shares(ask("EXPLAIN e1")) == [200_000, 200_000, 200_000, 400_000]
+    expect ask("EXPLAIN e1 decimals=0") == """
+      OK 6
+      view ann banner 2027-01-01T00:00:00Z first=1000000 last=0 recency=0
+      view bob banner 2027-01-01T00:00:00Z first=0 last=0 recency=1000000
+      click ann banner 2027-01-01T00:00:00Z first=0 last=0 recency=0
+      invite ann bob 2027-01-08T00:00:00Z
+      view bob video 2027-01-08T00:00:00Z first=0 last=1000000 recency=0
+      enter bob e1 2027-01-08T00:00:00Z unclaimed=0
+      """
+  })
+}
+
+test "campaigns whose parts tie go by their first contacts" {
+  lines = """
+    VIEW ann banner 2027-01-01T00:00:00Z
+    CLICK ann banner 2027-01-01T00:00:00Z
+    VIEW ann video 2027-01-08T00:00:00Z
+    ENTER ann e1 2027-01-08T00:00:00Z
+    """
+  with_events(lines, () => {
+    expect ask("EXPLAIN e1 decimals=0") == """
+      OK 4
+      view ann banner 2027-01-01T00:00:00Z first=1000000 last=0 recency=1000000
+      click ann banner 2027-01-01T00:00:00Z first=0 last=0 recency=0
+      view ann video 2027-01-08T00:00:00Z first=0 last=1000000 recency=0
+      enter ann e1 2027-01-08T00:00:00Z unclaimed=0
       """
   })
 }
