@@ -2,7 +2,7 @@
 part proofs/rounding
 
 import decimal
-import ./events { Contact, Token }
+import ./events { Campaign, Contact, Token }
 import ./journeys { Journey, Step }
 
 // Credit is counted in millionths of an entry.
@@ -69,6 +69,11 @@ pub fn divide(
 }
 
 pub spec fn total(shares: [Share]) -> Int { shares.sum(share => share.amount) }
+
+// A campaign's part of an entry.
+pub spec fn owed_to(name: Campaign, shares: [Share]) -> Int {
+  shares.sum(share => if share.contact.campaign == name { share.amount } else { 0 })
+}
 
 spec fn is_in_time(contact: Contact, journey: Journey) -> Bool {
   journey.entry.at - journey.window <= contact.at <= journey.entry.at

@@ -1,5 +1,5 @@
 // Adds up the credit of many entries, by campaign and by rule.
-import ./credit { entry_worth, Rule, Share }
+import ./credit { entry_worth, owed_to, Rule, Share }
 import ./events { Campaign, Contact, Entry, EntryId, Token }
 import ./journeys { Journey }
 import ./queries { is_in_period, Options }
@@ -258,10 +258,6 @@ fn add_claims(edit campaigns: Map<Campaign, Earnings>, claimants: Set<Campaign>)
 
     campaigns.get_or_insert(campaign, Earnings {}).claims += 1
   }
-}
-
-spec fn owed_to(name: Campaign, shares: [Share]) -> Int {
-  shares.sum(share => if share.contact.campaign == name { share.amount } else { 0 })
 }
 
 fn pay(edit campaigns: Map<Campaign, Earnings>, rule: Rule, shares: [Share], entrant: Token) {
