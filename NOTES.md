@@ -1,10 +1,10 @@
 # Notes
 
 ## Open questions
-- Rounding each share to its nearest unit can break rule 1: at `decimals=2`, three equal contacts would
-  get 0.99 of an entry. So "as near as it can be" is taken to mean as near as rule 1 allows, and they get
-  0.34, 0.33 and 0.33. A planner who rounds one share by hand may still be a unit off. Is that what a
-  statement should show?
+- Do two contacts tie in rounding if their unrounded shares are the same number of millionths, though one
+  is a minute newer? They're taken to, so the earlier one is rounded up. The rounding ticket's case 1 says
+  otherwise. It has the last 34 of video's 100 views rounded up, but the 65th to 68th all have 3360, so the
+  65th and 66th get the units in place of the 67th and 68th. No campaign's credit depends on it.
 
 ## Rules that must always hold
 1. Under every rule, an entry's whole-number shares add up to exactly one entry's worth.
@@ -25,7 +25,8 @@
     `view-window` can make an entry unclaimed, and the changes in `VIEWS` add up to minus one entry's
     worth for each dropped entry.
 11. With `decimals`, every share is a multiple of the unit, and is less than one unit from its unrounded
-    share, however many invitations away its contact is.
+    share, however many invitations away its contact is. Each campaign's part of an entry is less than one
+    unit from its unrounded part too.
 12. A campaign's credit in a report is the sum of its shares in `EXPLAIN` for the report's entries, with
     the same options.
 
@@ -58,9 +59,8 @@
 - At one moment, invitations come before views, and views before clicks. Then steps go by name.
 - If remainders tie under `recency`, a leftover unit goes to a contact before an invitation, then to
   the earlier step, and then by name.
-- `decimals` rounds all of an entry's shares together, friends' included. Each is rounded down, and the
-  units that are left go to the largest remainders. If those tie, the entrant's own contact comes before
-  a friend's, and then they go in `EXPLAIN`'s order.
+- If remainders tie under `decimals`, the entrant's own contact comes before a friend's, and then they go
+  in `EXPLAIN`'s order. Campaigns that tie go by their first contacts in that order.
 - Inviting oneself is accepted, and has no effect.
 - A report lists each campaign that's a step of one of its entries, even if it earns nothing.
 - Campaigns that tie share a place, are listed by name, and the next place is skipped.

@@ -122,10 +122,11 @@ If a view is too old or set aside, the entry is traced as if it were absent. So 
 is passed over. Clicks and invitations keep `window`, and their weights.
 
 With `decimals`, amounts are still in millionths, so `decimals=2` has a *unit* of 10000, and turns 285714
-into 290000. Each contact's share of each entry is rounded to its nearest unit, unless the entry's
-shares would then not add up. In that case, those closest to halfway go the other way, so three equal
-contacts get 340000, 330000 and 330000. Every figure in a report comes from the rounded shares. A contact
-whose share rounds to 0 is still a step.
+into 290000. A campaign's *part* of an entry is the sum of its contacts' unrounded shares, friends'
+included. Each part is rounded down, and the units that are left go to the largest remainders, so three
+equal parts get 340000, 330000 and 330000. Then each campaign's shares are rounded in the same way, to add
+up to its rounded part. Every figure in a report comes from the rounded shares. A contact whose share
+rounds to 0 is still a step.
 
 With `without`, the reply is what it would be if the tokens' views, clicks and entries were absent, and
 the invitations from or to them too. The `total` line then ends with `left-out=N`, the number of their
@@ -168,9 +169,8 @@ Shares:
   window earns nothing, however many invitations away it is.
 - `first` pays the earliest contact that counts, or one that ties for earliest.
 - With `decimals`, the same contacts have shares as without it. Each share is a multiple of the unit, and
-  is less than one unit from its unrounded share. Under `first` and `last`, no share changes. That bound
-  is for one contact, and not for a campaign: many small shares can all round down, so a campaign's credit
-  can move far enough to reverse a ranking.
+  is less than one unit from its unrounded share. Each campaign's part of the entry is less than one unit
+  from its unrounded part. Under `first` and `last`, no share changes.
 
 Reports:
 - `RANK` and `COMPARE` count each entry of the period once, as claimed, unclaimed or left out. Under each
@@ -201,8 +201,8 @@ shares and reports rest on that. Each write is also checked for altering or remo
 **Only tested:**
 - Who gets how much, against a slow model with varied entries and options: which invitations are steps,
   which contact `last` pays, how `recency` splits, what `view-weight` does, and how ties are settled.
-- Against the same model, which shares `decimals` rounds up, and that no other rounding which adds up is
-  nearer.
+- Against the same model, which parts and shares `decimals` rounds up, and that no other rounding of the
+  parts, or of one part's shares, adds up and is nearer.
 - Every line of the six reports, against a slow model too. That covers an entry's worth being 1,000,000,
   and each campaign's exact credit, `invited`, `clicked`, `viewed`, `plain`, `moved`, `swing`, places and
   percentages.

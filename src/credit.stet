@@ -189,38 +189,92 @@ fn weight(age: Duration, half_life: HalfLife) -> Int {
     else panic("an age is never negative")
 }
 
-// Rounds each share down, and gives the units that are left to the largest remainders. Rounding
-// each to its nearest unit would change the total, and rounding leg by leg would let the errors add
-// up.
+// Rounds the campaigns' parts, and then each campaign's shares to fit its part. Rounding all the
+// shares together, or leg by leg, would let a campaign's errors add up.
 fn round(take shares: List<Share>, decimals: Decimals, entrant: Token) -> List<Share> {
   proved require total(shares) == entry_worth and shares.all_distinct(share => share.contact)
   proved require every share in shares { share.amount >= 0 }
   claim total(result) == entry_worth and result.all_distinct(share => share.contact)
   claim every share in result { share.amount >= 0 and share.amount % unit_for(decimals) == 0 }
   claim are_close(result, old shares, unit_for(decimals))
+  claim have_close_parts(result, old shares, unit_for(decimals))
 
   if decimals == all_decimals { return shares }
 
-  // If remainders tie, the share that comes first gets the unit.
+  // If remainders tie, the share or the campaign that comes first gets the unit.
   shares.sort_by(share => (share.contact.token != entrant, Step.contact(share.contact).order()))
-  amounts = round_amounts(shares.map(share => share.amount), decimals)
-  spec unrounded = shares
-  for i, edit share in shares {
-    invariant shares.size == unrounded.size
-    invariant every j in 0..shares.size { shares[j].contact == unrounded[j].contact }
-    invariant every j in 0..i { shares[j].amount == amounts[j] }
+  proof permutation_has_same_items(shares, old shares)
+  prove every name: Campaign { owed_to(name, shares) == owed_to(name, old shares) }
+  campaigns = by_campaign(shares)
+  parts =
+    round_parts(campaigns.map(campaign => campaign.value.sum(share => share.amount)), decimals)
+  unit = unit_for(decimals)
+  var rounded = List<Share>()
+  for i, campaign in campaigns {
+    invariant total(rounded) == parts[..i].sum()
+    invariant rounded.all_distinct(share => share.contact)
+    invariant every share in rounded { share.amount >= 0 and share.amount % unit == 0 }
+    invariant every a in rounded {
+      any b in shares { is_close(a, b, unit) }
+    }
 
-    share.amount = amounts[i]
+    invariant every j in 0..i {
+      every b in campaigns[j].value {
+        any a in rounded { is_close(a, b, unit) }
+      }
+    }
+
+    invariant every share in rounded {
+      any j in 0..i { campaigns[j].key == share.contact.campaign }
+    }
+
+    invariant every j in 0..i { owed_to(campaigns[j].key, rounded) == parts[j] }
+
+    own = round_to_part(campaign.value, parts[i], decimals)
+    prove every share in own { share.contact.campaign == campaign.key }
+    prove every name: Campaign {
+      owed_to(name, own) == if name == campaign.key { parts[i] } else { 0 }
+    }
+
+    prove owed_to(campaign.key, rounded) == 0
+    rounded.append(own)
   }
 
-  prove shares.map(share => share.amount) == amounts
-  prove every i in 0..shares.size { is_close(shares[i], unrounded[i], unit_for(decimals)) }
-  prove are_close(shares, unrounded, unit_for(decimals))
-  proof permutation_has_same_items(unrounded, old shares)
-  shares
+  prove every name: Campaign {
+    (any campaign in campaigns { campaign.key == name })
+      or (owed_to(name, rounded) == 0 and owed_to(name, shares) == 0)
+  }
+
+  prove are_close(rounded, shares, unit)
+  prove have_close_parts(rounded, shares, unit)
+  rounded
 }
 
-fn round_amounts(amounts: [Int], decimals: Decimals) -> List<Int> {
+// The campaigns come in the order of their first shares.
+fn by_campaign(shares: [Share]) -> List<MapEntry<Campaign, List<Share>>> {
+  proved require shares.all_distinct(share => share.contact)
+  claim result.all_distinct(campaign => campaign.key)
+  claim result.sum(campaign => total(campaign.value)) == total(shares)
+  claim every share in shares {
+    any campaign in result { campaign.value.has(share) }
+  }
+
+  claim every campaign in result {
+    total(campaign.value) == owed_to(campaign.key, shares)
+      and campaign.value.all_distinct(share => share.contact)
+      and every share in campaign.value {
+        share.contact.campaign == campaign.key and shares.has(share)
+      }
+  }
+
+  groups = shares.group_by(share => share.contact.campaign)
+  proof sum_by_groups(shares, share => share.contact.campaign, groups, share => share.amount)
+  groups.entry_list()
+}
+
+// Rounds each part down, and gives the units that are left to the largest remainders. Rounding each
+// to its nearest unit would change the total.
+fn round_parts(amounts: [Int], decimals: Decimals) -> List<Int> {
   proved require amounts.sum() == entry_worth
   claim result.size == amounts.size and result.sum() == entry_worth
   claim every i, amount in result {
@@ -230,7 +284,50 @@ fn round_amounts(amounts: [Int], decimals: Decimals) -> List<Int> {
   }
 
   unit = unit_for(decimals)
-  counts = decimal.split_by_weights(entry_worth / unit, amounts) else panic("no share is negative")
+  counts = decimal.split_by_weights(entry_worth / unit, amounts) else panic("no part is negative")
   proof sum_scaled(counts, unit, count => count, count => count * unit)
   counts.map(count => count * unit)
+}
+
+// Does the same for one campaign's shares. `split_by_weights` would first scale them to the rounded
+// part, which could move one by more than a unit.
+fn round_to_part(take shares: List<Share>, part: Int, decimals: Decimals) -> List<Share> {
+  proved require part % unit_for(decimals) == 0
+  proved require -unit_for(decimals) < part - total(shares) < unit_for(decimals)
+  proved require every share in shares { share.amount >= 0 }
+  proved require shares.all_distinct(share => share.contact)
+  claim total(result) == part and result.all_distinct(share => share.contact)
+  claim every share in result { share.amount >= 0 and share.amount % unit_for(decimals) == 0 }
+  claim are_close(result, old shares, unit_for(decimals))
+
+  unit = unit_for(decimals)
+  shares.sort_by(share => -(share.amount % unit))
+  spec unrounded = shares
+  proof split_total(shares, unit)
+  var left = part - shares.sum(share => share.amount - share.amount % unit)
+  for i, edit share in shares {
+    invariant shares.size == unrounded.size
+    invariant every j in i..shares.size { shares[j] == unrounded[j] }
+    invariant every j in 0..i {
+      is_close(shares[j], unrounded[j], unit)
+        and shares[j].amount >= 0
+        and shares[j].amount % unit == 0
+    }
+
+    // The remainders that are to come can account for what's left, so a share with none isn't
+    // raised.
+    invariant left % unit == 0 and 0 <= left < unit + remainders(unrounded[i..], unit)
+    invariant total(shares) + left == part + remainders(unrounded[i..], unit)
+
+    proof largest_remainder_is_first(unrounded[i..], unit)
+    share.amount -= share.amount % unit
+    if left > 0 {
+      share.amount += unit
+      left -= unit
+    }
+  }
+
+  prove are_close(shares, unrounded, unit)
+  proof permutation_has_same_items(unrounded, old shares)
+  shares
 }

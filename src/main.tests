@@ -734,8 +734,11 @@ test "a campaign with many small shares keeps its part of the entry" {
       1 banner credit=660000 percent=66.0 invited=0
       2 video credit=340000 percent=34.0 invited=0
       """
+
+    // Each campaign's largest shares are rounded up. Four of video's tie for its last two units.
+    expect recency_shares(ask("EXPLAIN e1"))[263..269] == [3359, 3360, 3360, 3360, 3360, 3361]
     expect recency_shares(ask("EXPLAIN e1 decimals=2"))
-      == List.filled_by(300, i => if 134 <= i < 200 or i >= 266 { 10_000 } else { 0 })
+      == List.filled_by(300, i => if i is 134..=199 | 264 | 265 | 268..=299 { 10_000 } else { 0 })
   })
 }
 

@@ -2,7 +2,7 @@
 // worlds that are full of ties and circles.
 import random
 import ./credit { Rule, Share }
-import ./events { Contact, Entry, Event, Invitation, Token }
+import ./events { Campaign, Contact, Entry, Event, Invitation, Token }
 import ./journeys { ViewFilter }
 import ./queries { Options }
 import ./samples { day, invite, random_game, random_history, state_of }
@@ -176,8 +176,31 @@ test "each rule agrees with the model for any entry and any options" (seed: u64)
   }
 }
 
-// Rounds each share to its nearest unit. Then, until they add up, it moves the one that's closest
+// Rounds each amount to its nearest unit. Then, until they add up, it moves the one that's closest
 // to halfway.
+fn round_to_sum(exact: [Int], sum: Int, unit: Int) -> List<Int> {
+  var amounts = exact.map(amount => (amount + unit / 2) / unit * unit)
+  while amounts.sum() != sum {
+    gains = List.filled_by(exact.size, i => (amounts[i] - exact[i], i)).sorted()
+    if amounts.sum() < sum {
+      amounts[gains[0].1] += unit
+    } else {
+      amounts[gains[gains.size - 1].1] -= unit
+    }
+  }
+
+  amounts
+}
+
+fn shares_for(name: Campaign, shares: [Share]) -> List<Share> {
+  shares.filter(share => share.contact.campaign == name)
+}
+
+fn part_for(name: Campaign, shares: [Share]) -> Int {
+  shares_for(name, shares).sum(share => share.amount)
+}
+
+// The campaigns' parts are rounded first, and then each one's shares.
 pub fn rounded(unrounded: [Share], decimals: Int, entrant: Token) -> List<Share> {
   if unrounded.is_empty() { return [] }
   unit = Int(10).pow(6 - decimals)
@@ -185,20 +208,19 @@ pub fn rounded(unrounded: [Share], decimals: Int, entrant: Token) -> List<Share>
   exact = by_time.filter(share => share.contact.token == entrant)
     + by_time.filter(share => share.contact.token != entrant)
 
-  var amounts = exact.map(share => (share.amount + unit / 2) / unit * unit)
-  while amounts.sum() != 1_000_000 {
-    gains = List.filled_by(exact.size, i => (amounts[i] - exact[i].amount, i)).sorted()
-    if amounts.sum() < 1_000_000 {
-      amounts[gains[0].1] += unit
-    } else {
-      amounts[gains[gains.size - 1].1] -= unit
+  var names = List<Campaign>(), shares = List<Share>()
+  for share in exact { names.push_unique(share.contact.campaign) }
+  for i, part in round_to_sum(names.map(name => part_for(name, exact)), 1_000_000, unit) {
+    own = shares_for(names[i], exact)
+    for j, amount in round_to_sum(own.map(share => share.amount), part, unit) {
+      shares.push(Share { contact: own[j].contact, amount })
     }
   }
 
-  List.filled_by(exact.size, i => Share { contact: exact[i].contact, amount: amounts[i] })
+  shares
 }
 
-test "rounding agrees with the model, and moving a unit brings no shares nearer" (seed: u64) {
+test "rounding agrees with the model, and no parts, or shares of one, could be nearer" (seed: u64) {
   game = random_game(seed)
   saved = state_of(game.history)
   for (_, entered) in game.entries() {
@@ -207,13 +229,24 @@ test "rounding agrees with the model, and moving a unit brings no shares nearer"
     unrounded = Options { ..game.options, decimals: 6 }.shares(journey, :recency)
     exact = by_contact(unrounded)
     for decimals in 0..=6 {
-      shares = by_contact(Options { ..game.options, decimals }.shares(journey, :recency))
-      expect shares == by_contact(rounded(unrounded, decimals, entered.token))
+      shares = Options { ..game.options, decimals }.shares(journey, :recency)
+      expect by_contact(shares) == by_contact(rounded(unrounded, decimals, entered.token))
 
-      gains = shares.map((ad, amount) => amount - exact[ad])
-      expect gains.all(a => gains.all(b => a - b <= Int(10).pow(6 - decimals)))
+      names = shares.map(share => share.contact.campaign)
+      expect_nearest(
+        names.map(name => part_for(name, shares) - part_for(name, unrounded)),
+        decimals,
+      )
+      for name in names {
+        gains = shares_for(name, shares).map(share => share.amount - exact[share.contact])
+        expect_nearest(gains, decimals)
+      }
     }
   }
+}
+
+fn expect_nearest(gains: [Int], decimals: Int) {
+  expect gains.all(a => gains.all(b => a - b <= Int(10).pow(6 - decimals)))
 }
 
 fn by_contact(shares: [Share]) -> Map<Contact, Int> {

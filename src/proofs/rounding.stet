@@ -10,21 +10,12 @@ pub proof fn rounding_stays_close(
   view_weight: ViewWeight,
   decimals: Decimals,
 ) {
-  claim are_close(
-    divide(journey, rule, half_life, view_weight, decimals),
-    divide(journey, rule, half_life, view_weight, all_decimals),
-    unit_for(decimals),
-  )
-
-  claim have_close_parts(
-    divide(journey, rule, half_life, view_weight, decimals),
-    divide(journey, rule, half_life, view_weight, all_decimals),
-    unit_for(decimals),
-  )
-
-  claim if rule is not :recency {
-    divide(journey, rule, half_life, view_weight, decimals)
-      == divide(journey, rule, half_life, view_weight, all_decimals)
+  claim if divide(journey, rule, half_life, view_weight, all_decimals) returns unrounded {
+    if divide(journey, rule, half_life, view_weight, decimals) returns rounded {
+      are_close(rounded, unrounded, unit_for(decimals))
+        and have_close_parts(rounded, unrounded, unit_for(decimals))
+        and (rule is :recency or rounded == unrounded)
+    }
   }
 }
 
@@ -45,4 +36,30 @@ spec fn have_close_parts(rounded: [Share], unrounded: [Share], unit: Int) -> Boo
   every name: Campaign {
     -unit < owed_to(name, rounded) - owed_to(name, unrounded) < unit
   }
+}
+
+spec fn remainders(shares: [Share], unit: Int) -> Int { shares.sum(share => share.amount % unit) }
+
+// An amount is a whole number of units, and a remainder. So is a total.
+proof fn split_total(shares: [Share], unit: Int) {
+  require unit > 0, every share in shares { share.amount >= 0 }
+  claim shares.sum(share => share.amount - share.amount % unit)
+    == total(shares) - remainders(shares, unit)
+  claim shares.sum(share => share.amount - share.amount % unit) % unit == 0
+  claim remainders(shares, unit) >= 0
+
+  sum_scaled(
+    shares,
+    unit,
+    share => share.amount / unit,
+    share => share.amount - share.amount % unit,
+  )
+}
+
+proof fn largest_remainder_is_first(shares: [Share], unit: Int) {
+  require unit > 0, shares.size > 0
+  require every share in shares { 0 <= share.amount % unit <= shares[0].amount % unit }
+  claim remainders(shares, unit) == shares[0].amount % unit + remainders(shares[1..], unit)
+  claim remainders(shares[1..], unit) >= 0
+  claim if shares[0].amount % unit == 0 { remainders(shares, unit) == 0 }
 }
