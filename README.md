@@ -181,7 +181,8 @@ Reports:
 - In `VIEWS`, `dropped` is the number of the period's entries that are unclaimed though a contact is
   behind them, and is 0 without `view-window`. The changes add up to minus one entry's worth for each.
 - A page of `UNCLAIMED` holds the period's next unclaimed entries in order, with none skipped or
-  repeated. If more follow, it's full and gives the id to go on from. Each entry has the first reason
+  repeated. They're just those that `RANK` counts as unclaimed with the same options.
+  If more follow, it's full and gives the id to go on from. Each entry has the first reason
   that fits.
 
 Events and keys:
@@ -217,6 +218,7 @@ shares and reports rest on that. Each write is also checked for altering or remo
 - That the replies to a sender or a stranger don't depend on what's saved, apart from `conflict`, and
   that no key is logged or saved.
 - That a bot's events outside the window don't hold up a report, and nor do a left-out token's.
+- That `UNCLAIMED` answers within ten seconds when thousands of entries share thousands of steps.
 - `busy`, `timed-out`, `out-of-memory` and `failed`, and that reports run again afterward.
   slow/overload.sh tries the real two-minute limit on the built server. It takes four minutes, so
   `stet test` doesn't run it. `busy` for too many wrong keys has no test.
@@ -224,11 +226,13 @@ shares and reports rest on that. Each write is also checked for altering or remo
 ## Limits
 - On one core, two million events took 11 s to collect and 85 MB to hold, and `COMPARE` took 1.6 s.
   `BUSIEST` takes about as long. Every event stays in memory, and none is ever deleted.
-- A report traces each entry afresh, so its time goes by all of its entries' steps together.
+- A ranking traces each entry afresh, so its time goes by all of its entries' steps together.
   `COMPARE` took 11 s on a circle of 4,000 bots who all entered, and would time out at about 13,000.
   Senders are still served meanwhile.
-- `VIEWS` makes two rankings in its two minutes, so it takes up to twice as long as `RANK`. So does
-  `UNCLAIMED` with `view-window`.
+- `VIEWS` makes two rankings in its two minutes, so it takes up to twice as long as `RANK`.
+- `UNCLAIMED` traces entries only until it would be cheaper to go through all the events once, so its time
+  goes by their number at worst. That pass takes about 150 bytes for each event. On the game in
+  test/friends.sh, `UNCLAIMED` took 0.1 s, or 2.5 s with `view-window=1m`.
 - A view that's too old or set aside is still read if it's inside `window`. So to get past a flood of
   views, shorten `window` or use `without`.
 - With `without`, a report first reads through the invitations, at about 0.2 s a million. Its list has

@@ -107,6 +107,50 @@ pub fn FilteredState.entry(self, id: EntryId) -> Entry? {
   if @keeps(found.token) { found } else { none }
 }
 
+pub fn FilteredState.contacts(self) -> List<Contact> {
+  claim every ad: Contact { result.has(ad) == @has_contact(ad) }
+
+  var found = List<Contact>()
+  for row in @saved.contacts.all() {
+    invariant every ad in found { @has_contact(ad) }
+    invariant every ad: Contact {
+      if @has_contact(ad) {
+        found.has(ad) or _rest.rows_left().has((ad.token, ad.at, ad.campaign, ad.kind.name))
+      }
+    }
+
+    (token, at, campaign, kind) = row.key()
+    if @keeps(token) {
+      found.push(Contact { token, kind: kind_named(kind), campaign, at })
+    }
+  }
+
+  found
+}
+
+pub fn FilteredState.invitations(self) -> List<Invitation> {
+  claim every sent: Invitation { result.has(sent) == @has_invitation(sent) }
+
+  var found = List<Invitation>()
+  for row in @saved.invitations.all() {
+    invariant every sent in found { @has_invitation(sent) }
+    invariant every sent: Invitation {
+      if @has_invitation(sent) {
+        found.has(sent) or _rest.rows_left().has((sent.guest, sent.at, sent.inviter))
+      }
+    }
+
+    (guest, at, inviter) = row.key()
+    if @keeps(guest) and @keeps(inviter) { found.push(Invitation { inviter, guest, at }) }
+  }
+
+  found
+}
+
+pub fn FilteredState.has_contact_in(self, token: Token, period: Period) -> Bool {
+  @keeps(token) and @saved.any_contact_of(token, period) is not none
+}
+
 pub fn FilteredState.contacts_of(self, token: Token, period: Period) -> List<Contact> {
   claim every contact: Contact {
     result.has(contact)

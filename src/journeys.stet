@@ -15,6 +15,9 @@ pub data ViewFilter {
   yields_to_clicks: Bool = false,  // If any click is behind the entry, no view is a step.
 }
 
+// How old a view can be at an entry, and still count.
+pub fn ViewFilter.longest_age(self, window: Window) -> Window { min(@max_age else window, window) }
+
 // An invitation's `source` is the position of the leg that holds its inviter's steps.
 pub type Step = contact(Contact) | invitation(invitation: Invitation, source: Size)
 
@@ -48,6 +51,7 @@ pub type Journey {
   pub readonly entry: Entry,
   pub readonly window: Window,
   pub readonly legs: List<Leg>,
+  pub readonly reads: Int,  // how many events were read to assemble it
 }
   claim @legs.size > 0
   // No contact is after the entry, or before its lookback window.
@@ -148,20 +152,20 @@ pub fn assemble(state: FilteredState, entry: Entry, window: Window, views: ViewF
 
   // The search doesn't depend on the contacts that it finds, so dropping views afterward is the
   // same as if they were absent.
-  var (legs, followed) = search(state, entry, window)
+  var (legs, followed, reads) = search(state, entry, window)
   prove has_click(legs) == reach.has_click_behind(state, entry, window)
   drop_views(edit legs, entry, views)
   prove every leg in legs { is_behind_entry(leg, state, entry, window) }
   prove (any leg in legs { leg.steps.size > 0 })
     == reach.can_be_claimed(state, entry, window, views)
   add_invitations(edit legs, followed)
-  Journey { entry, window, legs }
+  Journey { entry, window, legs, reads }
 }
 
-// Returns the legs, with only contacts for steps, and the link that led to each leg but the first.
-// If several chains of invitations lead to one step, it goes with the chain that reached the
-// entrant last.
-fn search(state: FilteredState, entry: Entry, window: Window) -> (List<Leg>, List<Link>) {
+// Returns the legs, with only contacts for steps, the link that led to each leg but the first, and
+// how many events it read. If several chains of invitations lead to one step, it goes with the
+// chain that reached the entrant last.
+fn search(state: FilteredState, entry: Entry, window: Window) -> (List<Leg>, List<Link>, Int) {
   claim result.0.size == result.1.size + 1 and are_disjoint(result.0)
   claim every leg in result.0 { is_in_window(leg, entry, window) and owns_its_contacts(leg) }
   claim every leg in result.0 { repeats_no_contact(leg) }
@@ -177,6 +181,7 @@ fn search(state: FilteredState, entry: Entry, window: Window) -> (List<Leg>, Lis
   var covered_until = Map.of_pairs([(entry.token, entry.at)])
   var waiting = links_into(state, legs[0], 0)  // a stack, with the latest invitation on top
   var followed = List<Link>()                  // `followed[i]` led to `legs[i + 1]`
+  var links_read = 0
 
   while waiting.pop() is some(link) {
     invariant legs.size == followed.size + 1 and lead_onward(legs) and are_disjoint(legs)
@@ -203,6 +208,7 @@ fn search(state: FilteredState, entry: Entry, window: Window) -> (List<Leg>, Lis
     invariant misses_no_invitation(state, lookback.first, covered_until, waiting)
 
     Invitation { inviter, at, .. } = link.invitation
+    links_read += 1
 
     // Times never rise along a chain, so a circle comes back to a time that's covered, and ends.
     covered = covered_until.get(inviter)
@@ -218,7 +224,8 @@ fn search(state: FilteredState, entry: Entry, window: Window) -> (List<Leg>, Lis
   }
 
   proof search_is_complete(state, entry, window, covered_until)
-  (legs, followed)
+  reads = links_read + legs.sum(leg => leg.steps.size)
+  (legs, followed, reads)
 }
 
 fn read_leg(state: FilteredState, token: Token, period: Period) -> Leg {

@@ -6,6 +6,7 @@ import ./events { Campaign, Contact, Entry, Event, Invitation, Token }
 import ./journeys { ViewFilter }
 import ./queries { Options }
 import ./samples { day, invite, random_game, random_history, state_of }
+import ./sweep
 
 // Events fall on days 0 to 9, so some are too old for this entry and some too late.
 const entry = Entry { token: "ann", at: day(8) }
@@ -174,6 +175,15 @@ test "each rule agrees with the model for any entry and any options" (seed: u64)
     expect shares.size == whole.size
     if not steps.is_empty() { expect_fair_split(steps, 1_000_000, game.options, shares) }
   }
+}
+
+// UNCLAIMED seldom needs a sweep in games as small as these, so this asks for one.
+test "a sweep finds the entries that have no steps in the model" (seed: u64) {
+  game = random_game(seed)
+  saved = state_of(game.history)
+  entries = game.entries().map(((_, entered)) => entered)
+  expect sweep.find_unclaimed(saved.without(Set()), game.options.window, game.options.views)
+    == Set.of(entries.filter(entered => steps_of(game.history, entered, game.options).is_empty()))
 }
 
 // Rounds each amount to its nearest unit. Then, until they add up, it moves the one that's closest

@@ -25,6 +25,13 @@ pub spec fn leads_to(
   }
 }
 
+// A chain may be of any length. An Int in a `spec data` has no limit.
+pub spec data Chain { hops: Int }
+
+pub spec fn has_chain(state: FilteredState, entry: Entry, token: Token, at: Moment) -> Bool {
+  any chain: Chain { leads_to(state, entry, token, at, chain.hops) }
+}
+
 // Times never fall on the way to the entry, so if a contact is in the window, its chain is too.
 pub spec fn is_behind(
   state: FilteredState,
@@ -34,7 +41,7 @@ pub spec fn is_behind(
 ) -> Bool {
   state.has_contact(contact)
     and entry.at - window <= contact.at
-    and any hops: Size { leads_to(state, entry, contact.token, contact.at, hops) }
+    and has_chain(state, entry, contact.token, contact.at)
 }
 
 pub spec fn has_click_behind(state: FilteredState, entry: Entry, window: Duration) -> Bool {
@@ -89,4 +96,14 @@ pub proof fn an_own_contact_is_enough(
 ) {
   require state.has_contact(ad), ad.token == entry.token, entry.at - window <= ad.at <= entry.at
   claim can_be_claimed(state, entry, window, ViewFilter {})
+}
+
+pub proof fn is_a_chain(
+  state: FilteredState,
+  entry: Entry,
+  token: Token,
+  at: Moment,
+  chain: Chain,
+) {
+  claim if leads_to(state, entry, token, at, chain.hops) { has_chain(state, entry, token, at) }
 }

@@ -91,6 +91,8 @@ pub fn State.add(edit self, event: Event) {
 
 // ## Lookups
 
+pub fn State.event_count(self) -> Int { @contacts.size() + @invitations.size() + @entries.size() }
+
 // Visits a token once for each saved event that names it.
 pub fn State.for_each_mention(self, visit: fn(Token)) {
   for row in @contacts.all() { visit(row.key().0) }
@@ -125,6 +127,19 @@ fn State.contacts_of(self, token: Token, period: Period) -> List<Contact> {
   keys = @contacts.all().from((token, period.first)).through((token, period.last)).keys()
   if keys.any(key => key.0 != token) { panic("a walk left its range") }
   keys.map(((_, at, campaign, kind)) => Contact { token, kind: kind_named(kind), campaign, at })
+}
+
+// One of that person's contacts in the period. It reads no others.
+fn State.any_contact_of(self, token: Token, period: Period) -> Contact? {
+  claim if result is some(ad) { @has_contact(ad) and ad.token == token and period.has(ad.at) }
+
+  for row in @contacts.all().from((token, period.first)) {
+    (owner, at, campaign, kind) = row.key()
+    if owner != token or not period.has(at) { break }
+    return Contact { token, kind: kind_named(kind), campaign, at }
+  }
+
+  none
 }
 
 fn kind_named(name: Str) -> ContactKind {

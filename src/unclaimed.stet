@@ -1,6 +1,7 @@
 // Finds the entries that no campaign can claim, and says why.
 import ./events { Entry, EntryId, Period, Token }
-import ./journeys { ViewFilter }
+import ./journeys { ViewFilter, Window }
+import ./judge { Judge }
 import ./queries { is_in_period, Options }
 import ./reach
 import ./state { FilteredState }
@@ -57,6 +58,8 @@ pub fn find(state: FilteredState, options: Options, page_size: Int) -> Page {
 
   var entries = List<Unclaimed>()
   var first_reached = Map<Token, Moment?>()  // so that a bot's history is read only once
+  var judge = Judge(state, options.window, options.views)
+  var plain_judge = Judge(state, options.window, ViewFilter {})
   all = state.saved.entries.all()
   for row in if options.after is some(id) { all.after(id) } else { all } {
     invariant every found in entries {
@@ -80,14 +83,20 @@ pub fn find(state: FilteredState, options: Options, page_size: Int) -> Page {
 
     entry = row.value()
     if not options.covers(entry) or not state.keeps(entry.token) { continue }
-    if journeys.assemble(state, entry, options.window, options.views).is_claimed() { continue }
+    if judge.is_claimed(entry) { continue }
 
     if entries.size == page_size {
       return Page { next_after: entries[page_size - 1].id, entries }
     }
 
     first = first_reached.get_or_insert_by(entry.token, () => state.first_reached(entry.token))
-    reason = reason_for(state, entry, options, first)
+    is_old_view = options.views.max_age is not none and plain_judge.is_claimed(entry)
+    reason: Reason = if is_old_view {
+      :old_view
+    } else {
+      reason_for(state, entry, options.window, first)
+    }
+
     entries.push(Unclaimed { id: row.key(), entry, reason })
   }
 
@@ -122,19 +131,18 @@ spec fn is_first_to_fit(
 fn reason_for(
   state: FilteredState,
   entry: Entry,
-  options: Options,
+  window: Window,
   first_reached: Moment?,
 ) -> Reason {
   proved require state.is_first_reached(entry.token, first_reached)
-  proved require not reach.can_be_claimed(state, entry, options.window, options.views)
-  claim is_first_to_fit(result, state, entry, options.window)
+  proved require not reach.can_be_claimed(state, entry, window, ViewFilter {})
+  claim is_first_to_fit(result, state, entry, window)
 
-  if options.views.max_age is not none
-      and journeys.assemble(state, entry, options.window, ViewFilter {}).is_claimed() {
-    return :old_view
+  lookback = Period { first: entry.at - window, last: entry.at }
+  prove every at: Moment {
+    lookback.has(at) == (reason_by_age(entry.at - at, window) is :word_of_mouth)
   }
 
-  lookback = Period { first: entry.at - options.window, last: entry.at }
   if was_reached(state, entry.token, lookback) { return :word_of_mouth }
   first = first_reached else return :no_contact
   if first < lookback.first { :too_old } else { :too_late }

@@ -52,5 +52,8 @@ enter guest g1 2027-01-29T12:00:00Z reason=old-view
 enter zed z1 2027-01-29T12:00:00Z reason=no-contact
 END
 
+# No view is this fresh, so all that's behind each entry has to be ruled out.
+diff <(ask 'UNCLAIMED view-window=1m from=2027-01-28T00:00:00Z' | grep -c 'reason=old-view$') - <<< 1000
+
 kill "$pid"
 wait "$pid"

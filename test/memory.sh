@@ -26,9 +26,10 @@ ask() {
 
 exec 3<> "/dev/tcp/127.0.0.1/$PORT"
 ask 'AUTH planner planner-key-0123456789' OK
-for query in COMPARE 'RANK first' 'RANK recency' UNCLAIMED 'EXPLAIN e1'; do
+for query in COMPARE 'RANK first' 'RANK recency' 'UNCLAIMED view-window=1h' 'EXPLAIN e1'; do
   ask "$query" 'ERR out-of-memory'
 done
+ask UNCLAIMED 'OK 0'
 ask 'UNCLAIMED window=1d' 'OK 1'
 
 kill "$pid"

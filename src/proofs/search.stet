@@ -129,12 +129,12 @@ proof fn search_is_complete(
   claim every ad: Contact {
     if reach.is_behind(state, entry, window, ad) { is_covered(covered_until, ad.token, ad.at) }
   } by {
-    prove every hops: Size {
-      if reach.leads_to(state, entry, ad.token, ad.at, hops) {
+    prove every chain: reach.Chain {
+      if reach.leads_to(state, entry, ad.token, ad.at, chain.hops) {
         is_covered(covered_until, ad.token, ad.at)
       }
     } by {
-      chain_is_covered(state, entry, entry.at - window, covered_until, ad.token, ad.at, hops)
+      chain_is_covered(state, entry, entry.at - window, covered_until, ad.token, ad.at, chain.hops)
     }
   }
 }

@@ -1,0 +1,145 @@
+// Finds all the unclaimed entries at once. journeys.stet works back from one entry, and so reads a
+// step again for each entry that it's behind. This works forward from the ads, and follows each
+// invitation once.
+part proofs/sweep
+
+import ./events { Contact, Entry, EntryId, Invitation, Token }
+import ./journeys { ViewFilter, Window }
+import ./reach
+import ./state { FilteredState }
+
+// The invitations that each person sent, in order of time.
+type Sent = Map<Token, List<Invitation>>
+
+// When an ad first reached each person, either directly or through invitations.
+type Reached = Map<Token, Moment>
+
+// It goes from the latest entry to the earliest, so an ad that hasn't expired for one entry hasn't
+// for the rest, and what's been reached stays reached.
+pub fn find_unclaimed(state: FilteredState, window: Window, views: ViewFilter) -> Set<Entry> {
+  claim lists_the_unclaimed(result, state, window, views)
+
+  sent = by_inviter(state)
+  var ads = state.contacts(), entries = state.saved.entries.all().values()
+  ads.sort_by(ad => expiry(ad, window, views))
+  entries.sort_by(entry => entry.at)
+
+  var reached = Reached(), unclaimed = Set<Entry>(), unused = ads.size
+  for position, entry in reverse entries {
+    invariant has_spread(state, reached, ads, unused)
+    invariant every i in unused..ads.size {
+      every j in 0..position { entries[j].at <= expiry(ads[i], window, views) }
+    }
+
+    invariant every j in position..entries.size {
+      reach.can_be_claimed(state, entries[j], window, views) or unclaimed.has(entries[j])
+    }
+
+    invariant every other in unclaimed { not reach.can_be_claimed(state, other, window, views) }
+
+    while unused > 0 and entry.at <= expiry(ads[unused - 1], window, views) {
+      invariant has_spread(state, reached, ads, unused)
+      invariant every i in unused..ads.size { entry.at <= expiry(ads[i], window, views) }
+
+      unused -= 1
+      spread(edit reached, state, sent, ads[unused])
+    }
+
+    proof reached_means_claimed(state, reached, ads, unused, entry, window, views)
+    if not is_reached(reached, entry.token, entry.at) { unclaimed.add(entry) }
+  }
+
+  unclaimed
+}
+
+pub spec fn lists_the_unclaimed(
+  unclaimed: Set<Entry>,
+  state: FilteredState,
+  window: Window,
+  views: ViewFilter,
+) -> Bool {
+  every id: EntryId {
+    if state.saved.entries.row(id) is some(entry) {
+      unclaimed.has(entry) == not reach.can_be_claimed(state, entry, window, views)
+    }
+  }
+}
+
+// The time of the last entry that the ad can count for.
+fn expiry(ad: Contact, window: Window, views: ViewFilter) -> Moment {
+  ad.at + if ad.kind is :view { views.longest_age(window) } else { window }
+}
+
+fn is_reached(reached: Reached, token: Token, at: Moment) -> Bool {
+  reached.get(token) is some(since) and since <= at
+}
+
+fn by_inviter(state: FilteredState) -> Sent {
+  claim files_each_invitation(result, state)
+
+  var invitations = state.invitations()
+  invitations.sort_by(invitation => invitation.at)
+  var sent = Sent()
+  for done, invitation in invitations {
+    invariant every inviter, theirs in sent {
+      is_in_order(theirs)
+        and every one in theirs { one.inviter == inviter and invitations[..done].has(one) }
+    }
+
+    invariant every i in 0..done {
+      sent.get(invitations[i].inviter) is some(theirs) and theirs.has(invitations[i])
+    }
+
+    sent.get_or_insert(invitation.inviter, []).push(invitation)
+  }
+
+  sent
+}
+
+// Marks everyone that the ad reaches.
+fn spread(edit reached: Reached, state: FilteredState, sent: Sent, ad: Contact) {
+  proved require files_each_invitation(sent, state) and misses_no_guest(state, reached, [])
+  claim misses_no_guest(state, reached, []) and is_reached(reached, ad.token, ad.at)
+  claim every token, since in old reached { is_reached(reached, token, since) }
+  claim every token, since in reached {
+    (old reached).get(token) == since or passes_on(state, ad, token, since)
+  }
+
+  var waiting: List<(Token, Moment)> = [(ad.token, ad.at)]
+  while waiting.pop() is some((token, at)) {
+    invariant misses_no_guest(state, reached, waiting)
+    invariant is_reached(reached, ad.token, ad.at) or waiting.has((ad.token, ad.at))
+    invariant every next in waiting { passes_on(state, ad, next.0, next.1) }
+    invariant every other, since in old reached { is_reached(reached, other, since) }
+    invariant every other, since in reached {
+      (old reached).get(other) == since or passes_on(state, ad, other, since)
+    }
+
+    if is_reached(reached, token, at) { continue }
+
+    // What they sent after they were reached before has been followed already.
+    proof passes_on_to_guests(state, ad, token, at)
+    if sent.get(token) is some(invitations) {
+      waiting.append(
+        between(invitations, at, reached.get(token)).map(next => (next.guest, next.at))
+      )
+    }
+
+    reached[token] = at
+  }
+}
+
+// Those that were sent at `first` or later, and before any `end`.
+fn between(invitations: [Invitation], first: Moment, end: Moment?) -> [Invitation] {
+  proved require is_in_order(invitations)
+  claim every sent: Invitation {
+    result.has(sent)
+      == (invitations.has(sent)
+        and first <= sent.at
+        and (if end is some(limit) { sent.at < limit }))
+  }
+
+  later = invitations[invitations.partition_point(sent => sent.at < first)..]
+  limit = end else return later
+  later[..later.partition_point(sent => sent.at < limit)]
+}
