@@ -5,7 +5,7 @@ import ./credit { Rule, Share }
 import ./events { Campaign, Contact, Entry, Event, Invitation, Token }
 import ./journeys { ViewFilter }
 import ./queries { Options }
-import ./samples { day, invite, random_game, random_history, state_of }
+import ./samples { click, day, invite, random_game, random_history, state_of, view }
 import ./sweep
 
 // Events fall on days 0 to 9, so some are too old for this entry and some too late.
@@ -104,8 +104,10 @@ fn fraction_for(step: Node, steps: [Node], options: Options) -> F64 {
   })
 }
 
-fn factor_for(step: Node, options: Options) -> F64 {
-  if step is :ad(ad) and ad.kind is :view { F64(options.view_weight) / 100.0 } else { 1.0 }
+fn factor_for(step: Node, options: Options) -> F64 { F64(percent_for(step, options)) / 100.0 }
+
+fn percent_for(step: Node, options: Options) -> Int {
+  if step is :ad(ad) and ad.kind is :view { options.view_weight } else { 100 }
 }
 
 fn time_of(step: Node) -> Moment {
@@ -139,13 +141,17 @@ test "each rule agrees with the model" (seed: u64) {
   }
 }
 
+fn amount_for(step: Node, shares: [Share]) -> Int {
+  ads = ads_in([step])
+  shares.filter(share => ads.has(share.contact)).sum(share => share.amount)
+}
+
 // Each step gets its exact part of the pot, rounded down, or up if its remainder is among the
 // largest.
 fn expect_fair_split(steps: [Node], pot: Int, options: Options, shares: [Share]) {
   var amounts = List<Int>(), gains = List<F64>()
   for step in steps {
-    ads = ads_in([step])
-    amount = shares.filter(share => ads.has(share.contact)).sum(share => share.amount)
+    amount = amount_for(step, shares)
     amounts.push(amount)
     gains.push(F64(amount) - F64(pot) * fraction_for(step, steps, options))
     if step is :friend(_, theirs) { expect_fair_split(theirs, amount, options, shares) }
@@ -174,6 +180,70 @@ test "each rule agrees with the model for any entry and any options" (seed: u64)
     shares = credit.divide(journey, :recency, half_life, view_weight, 6)
     expect shares.size == whole.size
     if not steps.is_empty() { expect_fair_split(steps, 1_000_000, game.options, shares) }
+  }
+}
+
+// Whether `a` weighs exactly as much as `b`, and is no older. It uses no floats. No view weighs
+// less than a 100th, so nothing makes up for seven half-lives.
+fn weighs_the_same(a: Node, b: Node, options: Options) -> Bool {
+  [0, 1, 2, 3, 4, 5, 6].any(halvings => {
+    time_of(a) - time_of(b) == options.half_life * halvings
+      and percent_for(a, options) * Int(2).pow(halvings) == percent_for(b, options)
+  })
+}
+
+// The order of ties in NOTES.md.
+fn tie_order(step: Node) -> (Int, Moment, Text, Bool) {
+  match step {
+    :ad(ad) => (0, ad.at, "{ad.campaign}", ad.kind is :view)
+    :friend(sent, _) => (1, sent.at, "{sent.inviter}", false)
+  }
+}
+
+fn expect_ties_in_order(steps: [Node], options: Options, shares: [Share]) {
+  in_order = steps.sorted_by(tie_order)
+  for i, step in in_order {
+    for next in in_order[i + 1..] {
+      if weighs_the_same(step, next, options) or weighs_the_same(next, step, options) {
+        expect 0 <= amount_for(step, shares) - amount_for(next, shares) <= 1
+      }
+    }
+
+    if step is :friend(_, theirs) { expect_ties_in_order(theirs, options, shares) }
+  }
+}
+
+// A few steps are whole half-lives apart, so they often weigh the same. A newer one, at any moment,
+// makes their ages fractions of a half-life.
+fn steps_that_may_tie(edit rng: random.Rng) -> List<Event> {
+  at = entry.at - 1us * rng.below(48h.micros())
+  var history: List<Event> = [:contact(Contact { token: "ann", kind: :view, campaign: "tv", at })]
+  for friend in samples.people[1..3 + rng.below(3)] {
+    campaign = Campaign("c{rng.below(2)}")
+    on = 4 + rng.below(3)
+    match rng.below(4) {
+      0 => history.push(click("ann", campaign, on))
+      1 => history.extend([view(friend, campaign, on), invite(friend, "ann", on)])
+      else => history.push(view("ann", campaign, on))
+    }
+  }
+
+  history
+}
+
+test "of two steps that weigh the same, the first in the order of ties gets a leftover unit" (
+  seed: u64,
+  any_weight: credit.ViewWeight,
+) {
+  var rng = random.new(seed)
+  for history in List.filled_by(20, _ => steps_that_may_tie(edit rng)) + [random_history(seed)] {
+    saved = state_of(history)
+    journey = journeys.assemble(saved.without(Set()), entry, window, ViewFilter {})
+    for view_weight in [any_weight, 25, 50, 100] {
+      options = Options { window, view_weight, half_life: 24h }
+      shares = options.shares(journey, :recency)
+      expect_ties_in_order(steps_of(history, entry, options), options, shares)
+    }
   }
 }
 
