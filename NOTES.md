@@ -57,9 +57,11 @@
   Sending it again gets `bad-time`.
 - Two events with the same words and time are one event, even from different senders.
 - Names are case-sensitive, and a campaign exists as soon as an event names it.
-- At one moment, invitations come before views, and views before clicks. Then steps go by name.
-- If remainders tie under `recency`, a leftover unit goes to a contact before an invitation, then to
-  the earlier step, and then by name.
+- For `first`, `last` and `EXPLAIN`, at one moment invitations come before views, and views before clicks.
+  Then steps go by name.
+- If remainders tie under `recency`, as they do whenever two steps' weights are equal, a leftover unit goes
+  to a contact before an invitation, then to the earlier step, and then by name. "Earlier" goes by time
+  alone, so at one moment names come before view or click. If the names are the same too, the click gets it.
 - If remainders tie under `decimals`, the entrant's own contact comes before a friend's, and then they go
   in `EXPLAIN`'s order. Campaigns that tie go by their first contacts in that order.
 - Inviting oneself is accepted, and has no effect.

@@ -170,23 +170,31 @@ fn split_by_recency(
 
   newest = steps.map(step => step.at()).max() else panic("there are no steps")
 
-  // Dividing by 100 would round the weights, and the rounding would then settle ties.
-  weights = steps.map(step => {
-    weight(newest - step.at(), half_life) * (if step.is_view() { view_weight } else { 100 })
-  })
-
+  weights = steps.map(step => weight(step, newest - step.at(), half_life, view_weight))
   decimal.split_by_weights(pot, weights) else panic("the newest step has some weight")
 }
 
 // This is so much more than an entry's worth that rounding a weight doesn't skew a share.
 const full_weight = 1 << 40
 
+// Steps whose weights are equal must get the same number, or rounding would settle their tie. So
+// nothing is divided by 100, and a step that can weigh the same as a later view is weighed as that
+// view would be.
+fn weight(step: Step, age: Duration, half_life: HalfLife, view_weight: ViewWeight) -> Int {
+  if step.is_view() { return decayed(age, half_life) * view_weight }
+  match view_weight {
+    25 => decayed(age - half_life * 2, half_life) * 25
+    50 => decayed(age - half_life, half_life) * 50
+    else => decayed(age, half_life) * 100
+  }
+}
+
 // Ages are measured from a leg's newest step and not from the entry. The proportions are the same,
 // but the weights can't all round to 0.
-fn weight(age: Duration, half_life: HalfLife) -> Int {
+fn decayed(age: Duration, half_life: HalfLife) -> Int {
   halvings = age.float_seconds() / half_life.float_seconds()
-  (F64(full_weight) * F64(0.5).pow(halvings)).round().to_int(0, full_weight)
-    else panic("an age is never negative")
+  (F64(full_weight) * F64(0.5).pow(halvings)).round().to_int(0, full_weight * 4)
+    else panic("no age is more than two half-lives below 0")
 }
 
 // Rounds the campaigns' parts, and then each campaign's shares to fit its part. Rounding all the
