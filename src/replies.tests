@@ -1,4 +1,4 @@
-import ./events { Event }
+import ./events { Campaign, Event, Token }
 import ./protocol
 import ./samples { click, enter, invite, people, random_history, state_of, view }
 
@@ -89,6 +89,21 @@ test "nothing moves when no entry is claimed" {
     moved first last credit=0 percent=0.0
     moved first recency credit=0 percent=0.0
     moved last recency credit=0 percent=0.0
+    """
+}
+
+test "a percentage at an exact half goes up" {
+  history = List.filled_by(2_000, i => i).flat_map(i => {
+    campaign: Campaign = if i < 751 { "a" } else if i < 876 { "b" } else { "c" }
+    List<Event>() + [view(Token("p{i}"), campaign, 1), enter(Token("p{i}"), EntryId("e{i}"), 1)]
+  })
+
+  expect ask(history, "RANK last") == """
+    OK 4
+    total entries=2000 unclaimed=0 credit=2000000000
+    1 c credit=1124000000 percent=56.2 invited=0
+    2 a credit=751000000 percent=37.6 invited=0
+    3 b credit=125000000 percent=6.3 invited=0
     """
 }
 
