@@ -132,6 +132,25 @@ test "the four reports agree, and account for every entry" (seed: u64, rule: Rul
   expect sum_of(compared, "campaign", rule.name) + unclaimed == 5_000_000
 }
 
+// With one entry and four decimals, one percentage in ten is at an exact half.
+test "every percentage is the exact ratio to the nearest tenth, and halves go up" (seed: u64) {
+  history = random_history(seed) + [enter("ann", "e1", 9)]
+  for request in ["RANK recency", "COMPARE"] {
+    reply = ask(history, "{request} decimals=4")
+    whole = sum_of(reply, "total", "credit")
+    for line in reply.lines() {
+      (before, some(after)) = line.cut_text(" percent=") else continue
+      amount = before.cut_last('=').1?.to_int() else panic("the credit comes first")
+      tenths = after.cut(' ').0.replace(".", "").to_int() else panic("it's a number")
+      expect if whole == 0 {
+        tenths == 0
+      } else {
+        -whole <= 2_000 * amount - 2 * tenths * whole < whole
+      }
+    }
+  }
+}
+
 test "each unclaimed entry is listed with its reason" {
   history = [
     view("ann", "poster", 1),

@@ -76,8 +76,9 @@ fn Ledger.total_line(self) -> Text {
 }
 
 fn Ledger.portion(self, amount: Int) -> Text {
-  percent = F64(100 * amount) / F64(max(@total(), 1))
-  "credit={amount} percent={percent.to_fixed(1)}"
+  hundredths = 10_000 * amount / max(@total(), 1)
+  tenths = hundredths / 10 + (if hundredths % 10 >= 5 { 1 } else { 0 })
+  "credit={amount} percent={tenths / 10}.{tenths % 10}"
 }
 
 fn ask(game: Game, question: Question) -> Text {
