@@ -30,6 +30,7 @@
 12. A campaign's credit in a report is the sum of its shares in `EXPLAIN` for the report's entries, with
     the same options.
 13. `UNCLAIMED` lists exactly the entries that `RANK` counts as unclaimed, with the same options.
+14. A percentage is the exact ratio to the nearest tenth, with halves going up.
 
 ## Other rules
 - A click counts the same as a view, unless the request discounts views.

@@ -180,6 +180,8 @@ Reports:
   than they're worth.
 - In `VIEWS`, `dropped` is the number of the period's entries that are unclaimed though a contact is
   behind them, and is 0 without `view-window`. The changes add up to minus one entry's worth for each.
+- A percentage is the exact ratio of its two amounts to the nearest tenth, with halves going up. Which
+  amounts those are is only tested.
 - A page of `UNCLAIMED` holds the period's next unclaimed entries in order, with none skipped or
   repeated. They're just those that `RANK` counts as unclaimed with the same options.
   If more follow, it's full and gives the id to go on from. Each entry has the first reason

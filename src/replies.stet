@@ -122,8 +122,18 @@ fn total_line(sums: Totals, options: Options) -> Text {
 
 // Shows an amount, and how much that is of all the campaigns' credit.
 fn portion(amount: Int, sums: Totals) -> Text {
-  percent = if amount == 0 { 0.0 } else { 100.0 * F64(amount) / F64(sums.credit()) }
-  "credit={amount} percent={percent.to_fixed(1)}"
+  tenths = tenths_of_a_percent(amount, sums.credit())
+  "credit={amount} percent={tenths / 10}.{tenths % 10}"
+}
+
+fn tenths_of_a_percent(amount: Int, whole: Int) -> Int {
+  require 0 <= amount <= whole
+
+  // It's within half a tenth of the exact ratio, and if it's just that far, it's above.
+  claim if whole > 0 { -whole < 2 * (result * whole - 1_000 * amount) <= whole }
+
+  if whole == 0 { return 0 }
+  amount.mul_div(1_000, whole, :half_up) else panic("it's at most 1,000")
 }
 
 fn for_each_rule(amount: fn(Rule) -> Int) -> Text {
