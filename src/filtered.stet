@@ -133,7 +133,6 @@ pub fn FilteredState.invitations(self) -> List<Invitation> {
 
   var found = List<Invitation>()
   for row in @saved.invitations.all() {
-    invariant every sent in found { @has_invitation(sent) }
     invariant every sent: Invitation {
       if @has_invitation(sent) {
         found.has(sent) or _rest.rows_left().has((sent.guest, sent.at, sent.inviter))

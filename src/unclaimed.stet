@@ -139,10 +139,6 @@ fn reason_for(
   claim is_first_to_fit(result, state, entry, window)
 
   lookback = Period { first: entry.at - window, last: entry.at }
-  prove every at: Moment {
-    lookback.has(at) == (reason_by_age(entry.at - at, window) is :word_of_mouth)
-  }
-
   if was_reached(state, entry.token, lookback) { return :word_of_mouth }
   first = first_reached else return :no_contact
   if first < lookback.first { :too_old } else { :too_late }

@@ -47,13 +47,6 @@ proof fn split_total(shares: [Share], unit: Int) {
     == total(shares) - remainders(shares, unit)
   claim shares.sum(share => share.amount - share.amount % unit) % unit == 0
   claim remainders(shares, unit) >= 0
-
-  sum_scaled(
-    shares,
-    unit,
-    share => share.amount / unit,
-    share => share.amount - share.amount % unit,
-  )
 }
 
 proof fn largest_remainder_is_first(shares: [Share], unit: Int) {
