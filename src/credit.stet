@@ -213,71 +213,78 @@ fn round(take shares: List<Share>, decimals: Decimals, entrant: Token) -> List<S
   shares.sort_by(share => (share.contact.token != entrant, Step.contact(share.contact).order()))
   proof permutation_has_same_items(shares, old shares)
   prove every name: Campaign { owed_to(name, shares) == owed_to(name, old shares) }
+  spec unrounded = shares
   campaigns = by_campaign(shares)
-  parts =
-    round_parts(campaigns.map(campaign => campaign.value.sum(share => share.amount)), decimals)
-  unit = unit_for(decimals)
+  parts = round_parts(campaigns.map(((_, own)) => own.sum(share => share.amount)), decimals)
+  spec groups = campaigns
+  spec unit = unit_for(decimals)
   var rounded = List<Share>()
-  for i, campaign in campaigns {
+  for i, (campaign, own) in take campaigns {
     invariant total(rounded) == parts[..i].sum()
     invariant rounded.all_distinct(share => share.contact)
     invariant every share in rounded { share.amount >= 0 and share.amount % unit == 0 }
     invariant every a in rounded {
-      any b in shares { is_close(a, b, unit) }
+      any b in unrounded { is_close(a, b, unit) }
     }
 
     invariant every j in 0..i {
-      every b in campaigns[j].value {
+      every b in groups[j].1 {
         any a in rounded { is_close(a, b, unit) }
       }
     }
 
     invariant every share in rounded {
-      any j in 0..i { campaigns[j].key == share.contact.campaign }
+      any j in 0..i { groups[j].0 == share.contact.campaign }
     }
 
-    invariant every j in 0..i { owed_to(campaigns[j].key, rounded) == parts[j] }
+    invariant every j in 0..i { owed_to(groups[j].0, rounded) == parts[j] }
 
-    own = round_to_part(campaign.value, parts[i], decimals)
-    prove every share in own { share.contact.campaign == campaign.key }
+    fitted = round_to_part(own, parts[i], decimals)
+    prove every share in fitted { share.contact.campaign == campaign }
     prove every name: Campaign {
-      owed_to(name, own) == if name == campaign.key { parts[i] } else { 0 }
+      owed_to(name, fitted) == if name == campaign { parts[i] } else { 0 }
     }
 
-    prove owed_to(campaign.key, rounded) == 0
-    rounded.append(own)
+    prove owed_to(campaign, rounded) == 0
+    rounded.append(fitted)
   }
 
   prove every name: Campaign {
-    (any campaign in campaigns { campaign.key == name })
-      or (owed_to(name, rounded) == 0 and owed_to(name, shares) == 0)
+    (any group in groups { group.0 == name })
+      or (owed_to(name, rounded) == 0 and owed_to(name, unrounded) == 0)
   }
 
-  prove are_close(rounded, shares, unit)
-  prove have_close_parts(rounded, shares, unit)
+  prove are_close(rounded, unrounded, unit)
+  prove have_close_parts(rounded, unrounded, unit)
   rounded
 }
 
-// The campaigns come in the order of their first shares.
-fn by_campaign(shares: [Share]) -> List<MapEntry<Campaign, List<Share>>> {
+// The campaigns come in the order of their first shares. `group_by` would copy every share.
+fn by_campaign(take shares: List<Share>) -> List<(Campaign, List<Share>)> {
   proved require shares.all_distinct(share => share.contact)
-  claim result.all_distinct(campaign => campaign.key)
-  claim result.sum(campaign => total(campaign.value)) == total(shares)
-  claim every share in shares {
-    any campaign in result { campaign.value.has(share) }
+  claim result.all_distinct(group => group.0)
+  claim result.sum(group => total(group.1)) == total(old shares)
+  claim every share in old shares {
+    any group in result { group.1.has(share) }
   }
 
-  claim every campaign in result {
-    total(campaign.value) == owed_to(campaign.key, shares)
-      and campaign.value.all_distinct(share => share.contact)
-      and every share in campaign.value {
-        share.contact.campaign == campaign.key and shares.has(share)
-      }
+  claim every group in result { is_from(old shares, group.0, group.1) }
+
+  var groups = Map<Campaign, List<Share>>()
+  for done, share in take shares {
+    invariant groups.values().sum(own => total(own)) == total((old shares)[..done])
+    invariant every i in 0..done {
+      groups.get((old shares)[i].contact.campaign) is some(own) and own.has((old shares)[i])
+    }
+
+    invariant every name, own in groups { is_from((old shares)[..done], name, own) }
+
+    prove groups.has(share.contact.campaign)
+      or owed_to(share.contact.campaign, (old shares)[..done]) == 0
+    groups.get_or_insert(share.contact.campaign, []).push(share)
   }
 
-  groups = shares.group_by(share => share.contact.campaign)
-  proof sum_by_groups(shares, share => share.contact.campaign, groups, share => share.amount)
-  groups.entry_list()
+  groups.into_list()
 }
 
 // Rounds each part down, and gives the units that are left to the largest remainders. Rounding each

@@ -38,6 +38,13 @@ spec fn have_close_parts(rounded: [Share], unrounded: [Share], unit: Int) -> Boo
   }
 }
 
+// Whether `own` holds that campaign's part of the shares, and nothing else.
+spec fn is_from(shares: [Share], name: Campaign, own: [Share]) -> Bool {
+  total(own) == owed_to(name, shares)
+    and own.all_distinct(share => share.contact)
+    and every share in own { share.contact.campaign == name and shares.has(share) }
+}
+
 spec fn remainders(shares: [Share], unit: Int) -> Int { shares.sum(share => share.amount % unit) }
 
 // An amount is a whole number of units, and a remainder. So is a total.
