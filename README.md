@@ -58,7 +58,7 @@ campaign banner clicked=1000000 viewed=0 plain=666667 change=333333
 `SENDER_KEYS` and `PLANNER_KEYS` hold `name:key` pairs, separated by commas. Make each key from 16
 random bytes, with no spaces, as above. If any key is under 16 bytes, the server exits with status 2
 before it listens. Events are saved in the folder that `DATA` names, or in ./data. Use one folder
-for each game.
+for each game, and [back it up](#backups).
 
 ## How credit is shared
 An entry is worth **1,000,000**. A *contact* is a view or a click. An entry's *steps* are the
@@ -143,8 +143,31 @@ visitors share makes the reports time out, find it with `BUSIEST`, and ask for `
 | `not-saved`, `maybe-saved` | The disk failed, or it or memory is full. Send the event again later. |
 | `busy` | There are too many connections, reports or wrong keys, or a shutdown cut the report off. Try later. |
 | `timed-out` | The report ran for two minutes. Ask for a shorter period or window, or leave out the busiest tokens. |
-| `out-of-memory` | The report didn't fit in memory. Do the same, or try when no others are running. |
+| `out-of-memory` | The report didn't fit in memory. Do the same, or try when no others are running. `BUSIEST` can't ask for less, so its remedy is to restart the server with a higher `STET_MEMORY`. |
 | `failed` | The report met a bug in the server, whose log says where. |
+
+## Backups
+The folder has the only copy of the events, and the server doesn't always notice if some are gone:
+- After a crash, a journal that's been cut short, as by a bad copy, opens with confirmed events missing.
+  After a clean stop, the server refuses such a journal, and exits with status 4.
+- If the folder is missing, the server starts an empty game. So once a game has begun, always set
+  `DATA_THERE=1`, and it will exit with status 2 instead. That doesn't detect a short journal.
+
+To back up, stop the server with SIGTERM and wait for it to exit. Archive the whole folder, start the
+server again, and keep the archive somewhere private on another machine. With the server's process id in
+`pid`, in the shell that started it:
+
+    kill "$pid" && wait "$pid"
+    tar -cf backup.tar -C data .
+
+To restore, stop the server, unpack the archive into a new folder, and start the server on that:
+
+    mkdir -m 700 restored
+    tar -xf backup.tar -C restored
+    DATA=restored DATA_THERE=1 tmp/main --listen 127.0.0.1:7400   # with the keys set as before
+
+Events that were confirmed after the backup aren't in it, so have the senders send those again. Repeats
+are harmless. The server doesn't know of these backups, so its log still says at startup that it has none.
 
 ## What's proved, and what isn't
 **Proved,** for any saved events and any options. With `without`, the contacts, invitations and entries
@@ -170,7 +193,8 @@ Shares:
 - `first` pays the earliest contact that counts, or one that ties for earliest.
 - With `decimals`, the same contacts have shares as without it. Each share is a multiple of the unit, and
   is less than one unit from its unrounded share. Each campaign's part of the entry is less than one unit
-  from its unrounded part. Under `first` and `last`, no share changes.
+  from its unrounded part. Under `first` and `last`, no share changes. Those bounds are for one entry, and
+  a report's totals can drift further.
 
 Reports:
 - `RANK` and `COMPARE` count each entry of the period once, as claimed, unclaimed or left out. Under each
@@ -181,11 +205,10 @@ Reports:
 - In `VIEWS`, `dropped` is the number of the period's entries that are unclaimed though a contact is
   behind them, and is 0 without `view-window`. The changes add up to minus one entry's worth for each.
 - A percentage is the exact ratio of its two amounts to the nearest tenth, with halves going up. Which
-  amounts those are is only tested.
+  amounts those are, and that it's 0.0 when there's no credit, is only tested.
 - A page of `UNCLAIMED` holds the period's next unclaimed entries in order, with none skipped or
-  repeated. They're just those that `RANK` counts as unclaimed with the same options.
-  If more follow, it's full and gives the id to go on from. Each entry has the first reason
-  that fits.
+  repeated. They're just those that `RANK` counts as unclaimed, with the same options. If more follow,
+  it's full and gives the id to go on from. Each entry has the first reason that fits.
 
 Events and keys:
 - Adding an event adds that event and no other. The only rule that refuses a well-formed event is
@@ -217,6 +240,7 @@ shares and reports rest on that. Each write is also checked for altering or remo
 - Parsing, including that a leap second is refused.
 - That each role's keys come from its own variable, and that a short one stops the server from starting.
 - That an event which got `OK` is saved, and survives crashes and disk faults.
+- Backing up and restoring as above, and that `DATA_THERE=1` notices a missing folder.
 - That the replies to a sender or a stranger don't depend on what's saved, apart from `conflict`, and
   that no key is logged or saved.
 - That a bot's events outside the window don't hold up a report, and nor do a left-out token's.
@@ -231,16 +255,25 @@ shares and reports rest on that. Each write is also checked for altering or remo
 - A ranking traces each entry afresh, so its time goes by all of its entries' steps together.
   `COMPARE` took 11 s on a circle of 4,000 bots who all entered, and would time out at about 13,000.
   Senders are still served meanwhile.
+- Its time also goes by the invitations that it follows, even if they lead to no ad. So a long chain of
+  bots times out `COMPARE`, and honest players can too. In test/friends.sh, 5,000 players enter daily for
+  four weeks and invite friends. On that game `RANK last` times out, and `COMPARE window=7d` took 13 s.
+  A shorter window helps, but changes the question.
 - `VIEWS` makes two rankings in its two minutes, so it takes up to twice as long as `RANK`.
 - `UNCLAIMED` traces entries only until it would be cheaper to go through all the events once, so its time
-  goes by their number at worst. That pass takes about 150 bytes for each event. On the game in
-  test/friends.sh, `UNCLAIMED` took 0.1 s, or 2.5 s with `view-window=1m`.
+  goes by their number at worst. That pass takes about 150 bytes for each event. On that game,
+  `UNCLAIMED` took 0.1 s, or 2.5 s with `view-window=1m`.
 - A view that's too old or set aside is still read if it's inside `window`. So to get past a flood of
   views, shorten `window` or use `without`.
 - With `without`, a report first reads through the invitations, at about 0.2 s a million. Its list has
   to fit in the line's 1,024 bytes, so it can't name each of thousands of bots.
 - A report holds all of one entry's steps at once. With short names that's about 250 bytes each, or
   500 for `EXPLAIN`. `STET_MEMORY` sets the server's limit, as in `STET_MEMORY=2G`.
+- `BUSIEST` can run out of memory while senders are still served. The remedy is to raise that limit.
+- Rounding is for each entry, and ties always go the same way, so totals can drift. Three ads that 1,000
+  entrants each saw at one moment get 340, 330 and 330 entries at `decimals=2`, and 1000, 0 and 0 at
+  `decimals=0`. Compare the unrounded report before you send a statement. A campaign's `invited`,
+  `clicked` and `viewed` can move by more than its part does.
 - Wrong keys are limited only if they're under 16 bytes and come from a public address. So a key that
   isn't random can be guessed at full speed.
 - Connections aren't encrypted, so use a private network or a tunnel. Senders are trusted to tell
