@@ -1,43 +1,39 @@
 #!/bin/bash
 # Checks that a server with no room for another connection says so, keeps serving the clients that it
 # has, and takes a new one when they leave.
-set -e
-trap 'kill "$pid" 2> /dev/null || true' EXIT
-export SENDER_KEYS=site:sender-key-0123456789 PLANNER_KEYS=pat:planner-key-0123456789
+source "$(dirname "$0")/helpers.bash"
+time_limit=20
 
-mkfifo ready
-(ulimit -n 128; exec "$PROGRAM" --listen "127.0.0.1:$PORT") > ready &
-pid=$!
-read -r < ready
-
-sign_in() {
-  exec {socket}<> "/dev/tcp/127.0.0.1/$PORT"
-  echo 'AUTH sender sender-key-0123456789' >&"$socket"
-  read -r -t 20 reply <&"$socket"
+with_few_files() {
+  ulimit -n 128
+  exec "$@"
 }
 
-expect_reply() { [ "$reply" = "$1" ] || { echo "expected $1, but got $reply"; exit 1; }; }
+try_to_sign_in() {
+  connect
+  reply=$(ask "$(auth_line sender)")
+}
+
+start_server with_few_files
 
 clients=()
 for _ in {1..128}; do
-  sign_in
+  try_to_sign_in
   [ "$reply" = OK ] || break
   clients+=("$socket")
 done
-expect_reply 'ERR busy'
+[ "$reply" = 'ERR busy' ] || fail "the last client got $reply"
 
-echo 'ENTER ann e1 2027-01-05T12:00:00Z' >&"${clients[0]}"
-read -r -t 20 reply <&"${clients[0]}"
-expect_reply OK
+socket=${clients[0]}
+expect_reply 'ENTER ann e1 2027-01-05T12:00:00Z' OK
 
 # The server may take a moment to notice that they've gone.
 for client in "${clients[@]}"; do exec {client}>&-; done
 for _ in {1..100}; do
-  sign_in
+  try_to_sign_in
   [ "$reply" = 'ERR busy' ] || break
   sleep 0.2
 done
-expect_reply OK
+[ "$reply" = OK ] || fail "after the others left, a client got $reply"
 
-kill "$pid"
-wait "$pid"
+stop_server

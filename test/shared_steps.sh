@@ -1,16 +1,13 @@
 #!/bin/bash
 # Checks that UNCLAIMED's time doesn't go by the entries times the steps that they share, whatever
 # shape the invitations have, and whatever is at their source.
-set -e -o pipefail
-trap 'kill "$pid" 2> /dev/null || true' EXIT
-export SENDER_KEYS=site:sender-key-0123456789 PLANNER_KEYS=pat:planner-key-0123456789
-mkfifo ready
+source "$(dirname "$0")/helpers.bash"
+time_limit=10
 
 # Prints a game of shape $1, whose 20,000 entries all lead back to t0. Only t0 has contacts, of kind
 # $2, and they're two days old. The entries at the far end of a chain have the first ids.
 print_game() {
   awk -v shape="$1" -v kind="$2" 'BEGIN {
-    print "AUTH sender sender-key-0123456789"
     n = 20000
     for (i = 1; i <= n; i++) {
       micros = sprintf("T00:00:00.%06dZ", i)
@@ -27,41 +24,30 @@ print_game() {
   }'
 }
 
-# Fails unless the reply to $1 begins to come in ten seconds, and has a full page of entries with
-# the reason $2, or with no $2 is empty.
+# Fails unless the reply to $1 is a full page of entries with the reason $2, or with no $2 is empty.
 expect_page() {
-  echo "$1" >&3
-  read -r -t 10 status count <&3 || { echo "$shape, $kind: $1 took too long"; exit 1; }
-  found="$status $count $(head -n "$count" <&3 | grep -c " reason=$2$" || true)"
+  ask "$1" > page
+  found="$(head -n 1 page) $(grep -c " reason=$2$" page || true)"
   if [ "$2" ]; then wanted='OK 1001 1000'; else wanted='OK 0 0'; fi
-  [ "$found" = "$wanted" ] || { echo "$shape, $kind: $1 gave $found"; exit 1; }
+  [ "$found" = "$wanted" ] || fail "$1 gave $found"
 }
 
 for shape in chain circle hub pair flood; do
   for kind in none VIEW CLICK; do
-    "$PROGRAM" --listen "127.0.0.1:$PORT" > ready &
-    pid=$!
-    read -r < ready
+    trying="$shape, $kind"
+    start_server
+    print_game "$shape" "$kind" | send_events
 
-    print_game "$shape" "$kind" > events
-    exec 3<> "/dev/tcp/127.0.0.1/$PORT"
-    cat events >&3 &
-    count=$(wc -l < events)
-    [ "$(head -n "$count" <&3 | grep -cx OK)" = "$count" ]
-
-    exec 3<> "/dev/tcp/127.0.0.1/$PORT"
-    echo 'AUTH planner planner-key-0123456789' >&3
-    read -r <&3
     case $kind in
       none) plain=word-of-mouth discounted=word-of-mouth ;;
       VIEW) plain='' discounted=old-view ;;
       CLICK) plain='' discounted='' ;;
     esac
+    sign_in planner
     expect_page UNCLAIMED "$plain"
     expect_page 'UNCLAIMED view-window=1d' "$discounted"
 
-    kill "$pid"
-    wait "$pid"
+    stop_server
     rm -r data
   done
 done
