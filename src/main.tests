@@ -3,55 +3,17 @@ import random
 import shlex
 import tasks
 import server/scenarios {
-  checkpoint, close, count_writes_containing, power_loss, send_sigterm, set_disk_fault, start,
-  start_command, wait, write_bytes, write_bytes_until,
+  checkpoint, count_writes_containing, power_loss, send_sigterm, set_disk_fault, start,
+  start_command, wait, write_bytes,
+}
+import ./harness {
+  ask, exchange, planner_key, recency_shares, send, sender_key, visit, with_events, with_server,
 }
 
 with scenarios
 
-const sender_key = "sender-key-0123456789"
-const planner_key = "planner-key-0123456789"
-
-fn with_server(scenario: fn()) {
-  scenarios.run(
-    main,
-    settings: [
-      "--listen",
-      "127.0.0.1:8090",
-      "SENDER_KEYS=site:{sender_key}",
-      "PLANNER_KEYS=pat:{planner_key}",
-    ],
-    scenario,
-  )
-}
-
-// Signs in on a new connection, sends the lines, and returns the replies to them. Clients that act
-// at the same time need different connection names.
-fn exchange(connection: Str, credentials: Str, lines: Str) -> Text {
-  request = "AUTH {credentials}\n{lines}\n"
-  count = request.count("\n")
-  reply = write_bytes_until(connection, request, 10s, so_far => has_replies(so_far.bytes(), count))
-  close(connection)
-  reply.bytes().utf8_lossy().trim_prefix("OK\n").trim_end()
-}
-
-// A slow disk can pause the replies, so a client has to count them to know that it has them all.
-fn has_replies(received: [u8], count: Int) -> Bool {
-  text = received.utf8_lossy()
-  report_lines = text.lines().filter_map(line => line.strip_prefix("OK ")?.to_int()).sum()
-  text.count("\n") >= count + report_lines
-}
-
-fn send(lines: Str, connection: Str = "sender") -> Text {
-  exchange(connection, "sender {sender_key}", lines)
-}
-
-fn ask(lines: Str) -> Text { exchange("planner", "planner {planner_key}", lines) }
-
 test "a confirmed entry survives a power failure, and its id can't be given to another" {
-  with_server(() => {
-    expect send("ENTER ann e1 2027-01-05T12:00:00Z") == "OK"
-
+  with_events("ENTER ann e1 2027-01-05T12:00:00Z", () => {
     power_loss()
     start([])
     expect send("ENTER bob e1 2027-01-05T12:00:00Z") == "ERR conflict"
@@ -147,18 +109,22 @@ test "an entry's explanation takes in contacts that arrive after it" {
 }
 
 test "a contact that misses the window by a microsecond earns nothing" {
-  with_server(() => {
-    expect send("VIEW ann early 2026-12-31T23:59:59.999999Z") == "OK"
-    expect send("VIEW ann late 2027-01-31T00:00:00.000001Z") == "OK"
-    expect send("ENTER ann e1 2027-01-31T00:00:00Z") == "OK"
+  lines = """
+    VIEW ann early 2026-12-31T23:59:59.999999Z
+    VIEW ann late 2027-01-31T00:00:00.000001Z
+    ENTER ann e1 2027-01-31T00:00:00Z
+    """
+  with_events(lines, () => {
     expect ask("EXPLAIN e1") == "OK 1\nenter ann e1 2027-01-31T00:00:00Z unclaimed=1000000"
   })
 }
 
 test "the longest window reaches from the last year to the first" {
-  with_server(() => {
-    expect send("VIEW ann poster 0000-01-01T00:00:00.000001Z\nENTER ann e1 9999-12-31T23:59:59Z")
-      == "OK\nOK"
+  lines = """
+    VIEW ann poster 0000-01-01T00:00:00.000001Z
+    ENTER ann e1 9999-12-31T23:59:59Z
+    """
+  with_events(lines, () => {
     expect ask("EXPLAIN e1 window=3660000d half-life=1s") == """
       OK 2
       view ann poster 0000-01-01T00:00:00.000001Z first=1000000 last=1000000 recency=1000000
@@ -174,8 +140,7 @@ test "times keep their microseconds through a restart, so a retry still counts o
     ENTER bob e1 2027-01-05T12:00:00.000003Z
     CLICK bob late 2027-01-05T12:00:00.000004Z
     """
-  with_server(() => {
-    expect send(lines) == "OK\nOK\nOK\nOK"
+  with_events(lines, () => {
     before = ask("EXPLAIN e1")
     expect before.starts_with("OK 3\n")
 
@@ -199,10 +164,6 @@ test "each line of a batch gets its own reply, even if a later line ends the con
     expect send(lines) == "OK\nERR conflict\nERR bad-time\nOK\nERR too-long"
     expect ask("RANK first").contains("total entries=1 unclaimed=0 ")
   })
-}
-
-fn visit(name: Str) -> Text {
-  "VIEW {name} poster 2027-01-04T12:00:00Z\nENTER {name} e-{name} 2027-01-05T12:00:00Z"
 }
 
 // Two senders report the same visit, so one may be told OK for what the other is saving.
@@ -282,8 +243,7 @@ test "the longest line and the longest names are accepted, and survive a restart
   (ann, bob, name) = ("a".repeat(128), "b".repeat(128), "-_.:+/=Z".repeat(16))
   at = "2027-01-05T12:00:00Z"
   longest_line = "VIEW {ann} {name} {at}".pad_end(1_024)
-  with_server(() => {
-    expect send("{longest_line}\nINVITE {ann} {bob} {at}\nENTER {bob} {name} {at}") == "OK\nOK\nOK"
+  with_events("{longest_line}\nINVITE {ann} {bob} {at}\nENTER {bob} {name} {at}", () => {
     power_loss()
     start([])
     expect ask("RANK last").ends_with("1 {name} credit=1000000 percent=100.0 invited=1000000")
@@ -317,8 +277,7 @@ test "only a planner can tell what's saved, beyond that an entry id is taken" {
       ENTER ann e2 2027-01-05T12:00:00Z
       """,
   )
-  with_server(() => {
-    expect send(secret).lines() == secret.lines().map(_ => "OK")
+  with_events(secret, () => {
     expect snoop() == ["ERR forbidden\n".repeat(6) + "OK\nOK\nOK\nERR conflict", "ERR bad-key"]
   })
 }
@@ -340,9 +299,8 @@ test "BUSIEST lists ten tokens, and counts a repeat or an invitation to oneself 
   events =
     "a b c d e f g h i j k l".words().map(token => "VIEW {token} x") + ["INVITE k k", "INVITE l k"]
   lines = (events + events).map(event => "{event} 2027-01-05T12:00:00Z")
-  with_server(() => {
-    expect ask("BUSIEST") == "OK 0"
-    expect send(lines.join("\n")).lines() == lines.map(_ => "OK")
+  with_server(() => expect ask("BUSIEST") == "OK 0")
+  with_events(lines.join("\n"), () => {
     expect ask("BUSIEST") == """
       OK 10
       token k events=3
@@ -368,8 +326,7 @@ test "a token is left out of just the request that asks for that" {
     ENTER bob e2 2027-01-08T10:00:00Z
     ENTER cy e3 2027-01-08T11:00:00Z
     """
-  with_server(() => {
-    expect send(lines).count("OK") == 6
+  with_events(lines, () => {
     expect ask("UNCLAIMED without=ann") == """
       OK 2
       enter bob e2 2027-01-08T10:00:00Z reason=no-contact
@@ -402,8 +359,7 @@ test "another chain takes the place of one that's left out" {
     CLICK dee banner 2027-01-09T00:00:00Z
     ENTER dee e4 2027-01-09T00:00:00Z
     """
-  with_server(() => {
-    expect send(lines).count("OK") == 7
+  with_events(lines, () => {
     expect ask("EXPLAIN e4 without=bot") == """
       OK 4
       view ann poster 2027-01-01T00:00:00Z first=1000000 last=0 recency=333333
@@ -483,14 +439,6 @@ test "a time in a leap second is refused, so a later contact can't earn from its
 }
 
 // ## Discounting views
-
-// Starts the server, and sends it these events.
-fn with_events(lines: Str, scenario: fn()) {
-  with_server(() => {
-    expect send(lines).lines() == lines.lines().map(_ => "OK")
-    scenario()
-  })
-}
 
 const views_and_a_click = """
   VIEW ann banner 2027-01-01T00:00:00Z
@@ -733,10 +681,6 @@ const uneven_shares = """
   ENTER bob e2 2027-01-15T00:00:00Z
   ENTER cy e3 2027-01-15T00:00:00Z
   """
-
-fn recency_shares(explanation: Str) -> List<Int> {
-  explanation.words().filter_map(word => word.strip_prefix("recency=")?.to_int())
-}
 
 test "an entry's shares are rounded, unless they have all six decimals" {
   with_events(uneven_shares, () => {
