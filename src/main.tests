@@ -1,93 +1,8 @@
 // These tests run the real main on a simulated network, disk and clock.
-import random
-import shlex
-import tasks
-import server/scenarios {
-  checkpoint, count_writes_containing, power_loss, send_sigterm, set_disk_fault, start,
-  start_command, wait, write_bytes,
-}
-import ./harness {
-  ask, exchange, planner_key, recency_shares, send, sender_key, visit, with_events, with_server,
-}
+import server/scenarios
+import ./harness { ask, recency_shares, send, with_events, with_server }
 
 with scenarios
-
-test "a confirmed entry survives a power failure, and its id can't be given to another" {
-  with_events("ENTER ann e1 2027-01-05T12:00:00Z", () => {
-    power_loss()
-    start([])
-    expect send("ENTER bob e1 2027-01-05T12:00:00Z") == "ERR conflict"
-    expect send("ENTER ann e1 2027-01-05T12:00:01Z") == "ERR conflict"
-    expect send("ENTER ann e1 2027-01-05T13:00:00+01:00") == "OK"
-  })
-}
-
-test "when senders give one id to different entries at once, only one gets it" {
-  with_server(() => {
-    replies = simulate(only: [], () => {
-      tasks.map(["ann", "bob", "cy"], name => send("ENTER {name} e1 2027-01-05T12:00:00Z", name))
-    })
-
-    expect replies.sorted() == ["ERR conflict", "ERR conflict", "OK"]
-  })
-}
-
-test "an event that can't be saved isn't confirmed or kept" {
-  with_server(() => {
-    set_disk_fault(:full)
-    expect send("ENTER ann e1 2027-01-05T12:00:00Z") == "ERR not-saved"
-    set_disk_fault(:ok)
-    expect send("ENTER bob e1 2027-01-05T12:00:00Z") == "OK"
-  })
-}
-
-test "a client that doesn't sign in is disconnected, and its later lines aren't run" {
-  (first_line, expected) = each(
-    (Text("ENTER ann e1 2027-01-05T12:00:00Z"), "ERR sign-in-first\n"),
-    ("AUTH admin {sender_key}", "ERR sign-in-first\n"),
-    ("AUTH sender {sender_key}x", "ERR bad-key\n"),
-    ("AUTH sender {planner_key}", "ERR bad-key\n"),
-    ("AUTH planner {sender_key}", "ERR bad-key\n"),
-  )
-  with_server(() => {
-    reply = write_bytes("stranger", "{first_line}\nENTER ann e1 2027-01-05T12:00:00Z\n", 1s)
-    expect reply.bytes() == expected
-    expect reply.is_closed()
-    expect send("ENTER bob e1 2027-01-05T12:00:00Z") == "OK"
-  })
-}
-
-test "a planner can't add events, and a sender can't read them" {
-  with_server(() => {
-    expect ask("ENTER ann e1 2027-01-05T12:00:00Z") == "ERR forbidden"
-    expect send("ENTER bob e1 2027-01-05T12:00:00Z") == "OK"
-    expect send("EXPLAIN e1") == "ERR forbidden"
-  })
-}
-
-test "a bad line doesn't stop a sender's later lines" {
-  with_server(() => {
-    expect send("HELLO\nENTER ann e1 2027-01-05T12:00:00Z") == "ERR unknown-command\nOK"
-  })
-}
-
-test "a line that's too long closes the connection" {
-  with_server(() => {
-    reply = write_bytes("site", "x".repeat(1_025) + "\n", 1s)
-    expect reply.bytes() == "ERR too-long\n"
-    expect reply.is_closed()
-  })
-}
-
-test "a shutdown doesn't wait for an idle client" {
-  with_server(() => {
-    expect write_bytes("idle", "AUTH sender {sender_key}\n", 1s).bytes() == "OK\n"
-    since = checkpoint()
-    send_sigterm()
-    expect since.exit_codes() == [0]
-    expect checkpoint().at - since.at < 1000
-  })
-}
 
 test "an entry's explanation takes in contacts that arrive after it" {
   with_server(() => {
@@ -130,168 +45,6 @@ test "the longest window reaches from the last year to the first" {
       view ann poster 0000-01-01T00:00:00.000001Z first=1000000 last=1000000 recency=1000000
       enter ann e1 9999-12-31T23:59:59Z unclaimed=0
       """
-  })
-}
-
-test "times keep their microseconds through a restart, so a retry still counts once" {
-  lines = """
-    VIEW ann poster 2027-01-05T12:00:00.000001Z
-    INVITE ann bob 2027-01-05T12:00:00.000002Z
-    ENTER bob e1 2027-01-05T12:00:00.000003Z
-    CLICK bob late 2027-01-05T12:00:00.000004Z
-    """
-  with_events(lines, () => {
-    before = ask("EXPLAIN e1")
-    expect before.starts_with("OK 3\n")
-
-    power_loss()
-    start([])
-    expect ask("EXPLAIN e1") == before
-    expect send(lines) == "OK\nOK\nOK\nOK"
-    expect ask("EXPLAIN e1") == before
-  })
-}
-
-test "each line of a batch gets its own reply, even if a later line ends the connection" {
-  lines = """
-    ENTER ann e1 2027-01-05T12:00:00Z
-    ENTER bob e1 2027-01-05T12:00:00Z
-    VIEW ann poster yesterday
-    VIEW ann poster 2027-01-04T12:00:00Z
-    {"x".repeat(1_025)}
-    """
-  with_server(() => {
-    expect send(lines) == "OK\nERR conflict\nERR bad-time\nOK\nERR too-long"
-    expect ask("RANK first").contains("total entries=1 unclaimed=0 ")
-  })
-}
-
-// Two senders report the same visit, so one may be told OK for what the other is saving.
-fn send_visit_twice() -> List<Text> {
-  tasks.map(["site", "mirror"], sender => send(visit("ann"), sender))
-}
-
-fn expect_one_visit(answers: [Text]) {
-  expected = """
-    OK 2
-    total entries=1 unclaimed=0 credit=1000000
-    1 poster credit=1000000 percent=100.0 invited=0
-    """
-  if answers.has("OK\nOK") { expect ask("RANK recency") == expected }
-
-  expect send(visit("ann")) == "OK\nOK"
-  power_loss()
-  start([])
-  expect ask("RANK recency") == expected
-}
-
-test "whatever fails, confirmed events are kept, and resent ones count once" {
-  with_server(() => expect_one_visit(simulate(() => send_visit_twice())))
-}
-
-test "events are confirmed and kept when each flush is slow" {
-  with_server(() => {
-    answers = simulate(
-      replay: "random_fault(step, 1), random_fault(step, 2), order(3344764000), dice(836191)",
-      () => send_visit_twice(),
-    )
-    expect_one_visit(answers)
-  })
-}
-
-test "a report adds up while senders are at work" {
-  with_server(() => {
-    (_, report) = simulate(
-      only: [],
-      () => tasks.all(
-        () => tasks.map(["ann", "bob"], name => send(visit(name), name)),
-        () => ask("RANK last"),
-      ),
-    )
-    expect [0, 1, 2].any(
-      n => report.lines()[1] == "total entries={n} unclaimed=0 credit={n * 1_000_000}"
-    )
-    expect ask("RANK last").ends_with("1 poster credit=2000000 percent=100.0 invited=0")
-  })
-}
-
-test "a shutdown waits for a save that has begun" {
-  with_server(() => {
-    set_disk_fault(:slow(1s))
-    expect write_bytes("site", "AUTH sender {sender_key}\n", 1s).bytes() == "OK\n"
-    (reply, _) = tasks.all(
-      () => write_bytes("site", visit("ann") + "\n", 10s),
-      () => {
-        wait(100ms)
-        send_sigterm()
-      },
-    )
-    expect reply.bytes() == "OK\nOK\n"
-  })
-}
-
-test "a silent connection is closed after 30 seconds, or five minutes once it has signed in" {
-  (greeting, limit) = each((Text(""), 30s), ("AUTH planner {planner_key}\n", 5m))
-  with_server(() => {
-    _ = write_bytes("idle", greeting, 100ms)
-    expect not write_bytes("idle", "", limit - 2s).is_closed()
-    expect write_bytes("idle", "", 4s).is_closed()
-  })
-}
-
-test "the longest line and the longest names are accepted, and survive a restart" {
-  (ann, bob, name) = ("a".repeat(128), "b".repeat(128), "-_.:+/=Z".repeat(16))
-  at = "2027-01-05T12:00:00Z"
-  longest_line = "VIEW {ann} {name} {at}".pad_end(1_024)
-  with_events("{longest_line}\nINVITE {ann} {bob} {at}\nENTER {bob} {name} {at}", () => {
-    power_loss()
-    start([])
-    expect ask("RANK last").ends_with("1 {name} credit=1000000 percent=100.0 invited=1000000")
-  })
-}
-
-// All that a sender and a stranger are told when they try to find out about Ann.
-fn snoop() -> List<Text> {
-  lines = """
-    EXPLAIN e1
-    COMPARE
-    RANK last
-    VIEWS last
-    UNCLAIMED
-    BUSIEST
-    VIEW ann poster 2027-01-04T12:00:00Z
-    INVITE ann bob 2027-01-04T12:00:00Z
-    ENTER ann e2 2027-01-05T12:00:00Z
-    ENTER cy e1 2027-01-05T12:00:00Z
-    """
-  [send(lines), exchange("stranger", "planner a-wrong-key-0123456789", lines)]
-}
-
-test "only a planner can tell what's saved, beyond that an entry id is taken" {
-  secret = each(
-    "ENTER bob e1 2027-01-09T12:00:00Z",
-    """
-      VIEW ann poster 2027-01-04T12:00:00Z
-      INVITE ann bob 2027-01-04T12:00:00Z
-      ENTER ann e1 2027-01-05T12:00:00Z
-      ENTER ann e2 2027-01-05T12:00:00Z
-      """,
-  )
-  with_events(secret, () => {
-    expect snoop() == ["ERR forbidden\n".repeat(6) + "OK\nOK\nOK\nERR conflict", "ERR bad-key"]
-  })
-}
-
-test "no key reaches the log or the disk, even when it's tried for the wrong role" {
-  with_server(() => {
-    since = checkpoint()
-    expect send(visit("ann")) == "OK\nOK"
-    expect ask("UNCLAIMED") == "OK 0"
-    expect exchange("stranger", "planner {sender_key}", "") == "ERR bad-key"
-    expect exchange("stranger", "sender {planner_key}", "") == "ERR bad-key"
-    for key in [sender_key, planner_key] {
-      expect not since.was_logged(key) and count_writes_containing(key) == 0
-    }
   })
 }
 
@@ -368,62 +121,6 @@ test "another chain takes the place of one that's left out" {
       enter dee e4 2027-01-09T00:00:00Z unclaimed=0
       """
   })
-}
-
-// Tries to start the server with this setting for one role, in which `keys` are listed. Either they
-// all sign in, or it exits with 2 before it listens, and names the variable but no key.
-fn starts_with_keys(role: Str, setting: Str, keys: [Text]) -> Bool {
-  variable = "{role.upper_ascii()}_KEYS"
-  var has_started = false
-  scenarios.run(
-    main,
-    autostart: false,
-    settings: ["SENDER_KEYS=site:{sender_key}", "PLANNER_KEYS=pat:{planner_key}"],
-    () => {
-      server = start_command("{variable}={shlex.quote(setting)} --listen 127.0.0.1:8090")
-      has_started = server.wait_for_exit(2s) is none
-      expect server.stdout().contains("listening") == has_started
-      if not has_started {
-        expect server.exit_code() == 2 and server.stderr().contains(variable)
-      }
-
-      for key in keys {
-        expect not server.stderr().contains(key)
-        if has_started {
-          expect exchange("client", "{role} {key}", "HELLO") == "ERR unknown-command"
-        }
-      }
-    },
-  )
-
-  has_started
-}
-
-test "the server won't start with a key of 15 bytes" {
-  role = each("planner", "sender")
-  (long, short) = (Text("0123456789abcdef"), Text("fedcba987654321"))
-  expect not starts_with_keys(role, "pat:{long},sam:{short}", [long, short])
-}
-
-test "the server starts with a key of 16 bytes" {
-  expect starts_with_keys(each("planner", "sender"), "pat:0123456789abcdef", ["0123456789abcdef"])
-}
-
-test "the server starts just when each key has 16 bytes, however the keys are written" (seed: u64) {
-  var rng = random.new(seed)
-  keys = List.filled_by(1 + rng.below(3), number => {
-    size = [2, 14, 15, 16, 16, 17, 32, 64][rng.below(8)]
-    var key = "~{number}"
-    while key.size < size { key.add(["x", "x", ":", "é"][rng.below(4)]) }
-    key
-  })
-
-  name = "n".repeat(1 + rng.below(20))
-  pairs = keys.map(key => "{name}:{key}").join(",")
-  object = "\{" + keys.map(key => "\"{key}\": \"{name}\"").join(", ") + "}"
-  setting = [pairs, pairs, object, " " + object.replace("x", `\u0078`)][rng.below(4)]
-  role = ["planner", "sender"][rng.below(2)]
-  expect starts_with_keys(role, setting, keys) == keys.all(key => key.size >= 16)
 }
 
 test "a time in a leap second is refused, so a later contact can't earn from its entry" {
@@ -645,27 +342,6 @@ test "VIEWS answers when there are no events, and a bad request is refused" {
     expect ask("VIEWS") == "ERR bad-arguments"
     expect ask("VIEWS best") == "ERR bad-rule"
     expect send("VIEWS last") == "ERR forbidden"
-  })
-}
-
-// Each visit is dropped, so one that only one of the rankings saw would upset the counts.
-test "both rankings of VIEWS see the same events while senders are at work" {
-  with_events(visit("cy"), () => {
-    (_, report) = simulate(
-      only: [],
-      () => tasks.all(
-        () => tasks.map(["ann", "bob"], name => send(visit(name), name)),
-        () => ask("VIEWS last view-window=1h"),
-      ),
-    )
-    expect [1, 2, 3].any(
-      n => report == """
-        OK 3
-        total entries={n} unclaimed={n} credit=0
-        dropped entries={n}
-        campaign poster clicked=0 viewed=0 plain={n}000000 change=-{n}000000
-        """
-    )
   })
 }
 

@@ -1,0 +1,52 @@
+// How a connection's lines are read and answered, and when it's closed.
+import server/scenarios { checkpoint, send_sigterm, write_bytes }
+import ../harness { ask, planner_key, send, sender_key, with_server }
+
+with scenarios
+
+test "a bad line doesn't stop a sender's later lines" {
+  with_server(() => {
+    expect send("HELLO\nENTER ann e1 2027-01-05T12:00:00Z") == "ERR unknown-command\nOK"
+  })
+}
+
+test "each line of a batch gets its own reply, even if a later line ends the connection" {
+  lines = """
+    ENTER ann e1 2027-01-05T12:00:00Z
+    ENTER bob e1 2027-01-05T12:00:00Z
+    VIEW ann poster yesterday
+    VIEW ann poster 2027-01-04T12:00:00Z
+    {"x".repeat(1_025)}
+    """
+  with_server(() => {
+    expect send(lines) == "OK\nERR conflict\nERR bad-time\nOK\nERR too-long"
+    expect ask("RANK first").contains("total entries=1 unclaimed=0 ")
+  })
+}
+
+test "a line that's too long closes the connection" {
+  with_server(() => {
+    reply = write_bytes("site", "x".repeat(1_025) + "\n", 1s)
+    expect reply.bytes() == "ERR too-long\n"
+    expect reply.is_closed()
+  })
+}
+
+test "a silent connection is closed after 30 seconds, or five minutes once it has signed in" {
+  (greeting, limit) = each((Text(""), 30s), ("AUTH planner {planner_key}\n", 5m))
+  with_server(() => {
+    _ = write_bytes("idle", greeting, 100ms)
+    expect not write_bytes("idle", "", limit - 2s).is_closed()
+    expect write_bytes("idle", "", 4s).is_closed()
+  })
+}
+
+test "a shutdown doesn't wait for an idle client" {
+  with_server(() => {
+    expect write_bytes("idle", "AUTH sender {sender_key}\n", 1s).bytes() == "OK\n"
+    since = checkpoint()
+    send_sigterm()
+    expect since.exit_codes() == [0]
+    expect checkpoint().at - since.at < 1000
+  })
+}
