@@ -320,28 +320,10 @@ test "a left-out token's click sets nothing aside, and is in neither of VIEWS's 
   })
 }
 
-test "VIEWS answers when there are no events, and a bad request is refused" {
+test "VIEWS answers when there are no events" {
   with_server(() => {
     expect ask("VIEWS first view-window=40d window=40d")
       == "OK 2\ntotal entries=0 unclaimed=0 credit=0\ndropped entries=0"
-    for request in [
-      "COMPARE view-window=31d",
-      "COMPARE view-window=25h window=1d",
-      "COMPARE prefer=views",
-      "COMPARE view-weight=0",
-      "COMPARE view-weight=101",
-      "COMPARE view-weight=2.5",
-      "UNCLAIMED prefer=clicks",
-      "UNCLAIMED view-weight=50",
-      "BUSIEST view-window=1d",
-      "VIEWS last after=e1",
-    ] {
-      expect ask(request) == "ERR bad-option"
-    }
-
-    expect ask("VIEWS") == "ERR bad-arguments"
-    expect ask("VIEWS best") == "ERR bad-rule"
-    expect send("VIEWS last") == "ERR forbidden"
   })
 }
 
@@ -492,22 +474,5 @@ test "both rankings of VIEWS are rounded" {
       campaign search clicked=700000 viewed=0 plain=700000 change=0
       campaign poster clicked=900000 viewed=0 plain=500000 change=400000
       """
-  })
-}
-
-test "a bad number of decimals is refused, and so is any for a report with no shares" {
-  with_events(uneven_shares, () => {
-    for request in [
-      "COMPARE decimals=7",
-      "COMPARE decimals=-1",
-      "COMPARE decimals=+2",
-      "COMPARE decimals=02",
-      "COMPARE decimals=",
-      "COMPARE decimals=2 decimals=2",
-      "UNCLAIMED decimals=2",
-      "BUSIEST decimals=2",
-    ] {
-      expect ask(request) == "ERR bad-option"
-    }
   })
 }

@@ -71,8 +71,6 @@ test "wherever a time is given, it reads back as it was written, or is refused" 
 }
 
 expect parse_event("EXPLAIN e1") fails :forbidden
-expect parse_query("BUSIEST window=1d") fails :bad_option
-expect parse_query("BUSIEST 10") fails :bad_option
 expect parse_query("RANK") fails :bad_arguments
 expect parse_query("RANK best") fails :bad_rule
 expect parse_query("RANK last from=today") fails :bad_time
@@ -81,7 +79,6 @@ expect parse_query(
   "RANK last from=2027-01-02T00:00:00Z before=2027-01-01T00:00:00Z"
 ) fails :bad_option
 
-expect parse_query("EXPLAIN e1 from=2027-01-02T00:00:00Z") fails :bad_option
 expect parse_query("EXPLAIN") fails :bad_arguments
 expect parse_query("EXPLAIN e1").options == Options { window: 720h, half_life: 168h }
 
@@ -112,13 +109,25 @@ test "a view's weight is any percentage from 1 to 100" {
   }
 }
 
-expect parse_query("UNCLAIMED prefer=clicks") fails :bad_option
-expect parse_query("UNCLAIMED view-weight=50") fails :bad_option
-
 test "a share can have from 0 to 6 decimals" {
   command = each("COMPARE", "RANK last", "VIEWS last", "EXPLAIN e1")
   decimals = each(0..=6)
   expect parse_query("{command} decimals={decimals}").options.decimals == decimals
+}
+
+test "a report refuses an option that isn't for it" {
+  request = each(
+    "BUSIEST 10",
+    "BUSIEST window=1d",
+    "BUSIEST view-window=1d",
+    "BUSIEST decimals=2",
+    "EXPLAIN e1 from=2027-01-02T00:00:00Z",
+    "UNCLAIMED prefer=clicks",
+    "UNCLAIMED view-weight=50",
+    "UNCLAIMED decimals=2",
+    "VIEWS last after=e1",
+  )
+  expect parse_query(request) fails :bad_option
 }
 
 test "a bad option is refused" {
@@ -154,14 +163,20 @@ test "a bad option is refused" {
     "view-weight=18446744073709551615",
     "view-weight=100 view-weight=100",
     "decimals",
+    "decimals=",
     "decimals=a",
+    "decimals=7",
     "decimals=00",
+    "decimals=02",
+    "decimals=+2",
+    "decimals=-1",
     "decimals=-0",
     "decimals=2.0",
+    "decimals=2 decimals=2",
     "decimals=6 decimals=6",
     "color=red",
   )
-  expect parse_query("EXPLAIN e1 {option}") fails :bad_option
+  expect parse_query("{each("EXPLAIN e1", "COMPARE")} {option}") fails :bad_option
 }
 
 expect parse_query("COMPARE without=a,YQ==,a").options.without == Set.of([Token("a"), "YQ=="])

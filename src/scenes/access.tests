@@ -28,6 +28,7 @@ test "a planner can't add events, and a sender can't read them" {
     expect ask("ENTER ann e1 2027-01-05T12:00:00Z") == "ERR forbidden"
     expect send("ENTER bob e1 2027-01-05T12:00:00Z") == "OK"
     expect send("EXPLAIN e1") == "ERR forbidden"
+    expect send("VIEWS last") == "ERR forbidden"
   })
 }
 

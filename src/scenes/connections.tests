@@ -10,6 +10,15 @@ test "a bad line doesn't stop a sender's later lines" {
   })
 }
 
+// protocol.tests lists the requests that are malformed.
+test "a planner is told what's wrong with a request" {
+  with_server(() => {
+    expect ask("VIEWS") == "ERR bad-arguments"
+    expect ask("VIEWS best") == "ERR bad-rule"
+    expect ask("COMPARE decimals=7") == "ERR bad-option"
+  })
+}
+
 test "each line of a batch gets its own reply, even if a later line ends the connection" {
   lines = """
     ENTER ann e1 2027-01-05T12:00:00Z
