@@ -62,6 +62,20 @@ test "a period picks the entries, and their contacts may come before it" {
   })
 }
 
+test "a period may be empty" {
+  lines = """
+    CLICK bob radio 2027-01-01T00:00:00Z
+    INVITE bob ann 2027-01-01T00:00:00Z
+    VIEW ann video 2027-01-15T00:00:00Z
+    VIEW ann tv 2027-01-15T00:00:00Z
+    ENTER ann e1 2027-01-15T00:00:00Z
+    """
+  with_events(lines, () => {
+    expect ask("RANK last from=2027-01-15T00:00:00Z before=2027-01-15T00:00:00Z")
+      == "OK 1\ntotal entries=0 unclaimed=0 credit=0"
+  })
+}
+
 test "a shorter window leaves more entries unclaimed" {
   with_events(game, () => {
     expect ask("RANK first window=1d") == """

@@ -53,6 +53,56 @@ test "a click never gets less than a later view of the same weight, on any day o
   })
 }
 
+test "an invitation that's two half-lives old ties with a new view at view-weight=25" {
+  lines = """
+    CLICK bob radio 2027-01-01T00:00:00Z
+    INVITE bob ann 2027-01-01T00:00:00Z
+    VIEW ann video 2027-01-15T00:00:00Z
+    VIEW ann tv 2027-01-15T00:00:00Z
+    ENTER ann e1 2027-01-15T00:00:00Z
+    """
+  with_events(lines, () => {
+    expect ask("RANK recency view-weight=25") == """
+      OK 4
+      total entries=1 unclaimed=0 credit=1000000
+      1 tv credit=333334 percent=33.3 invited=0
+      2 radio credit=333333 percent=33.3 invited=333333
+      2 video credit=333333 percent=33.3 invited=0
+      """
+  })
+}
+
+test "a click gets the leftover unit before a view of its campaign at the same moment" {
+  lines = """
+    VIEW ann a 2027-01-01T00:00:00Z
+    CLICK ann a 2027-01-01T00:00:00Z
+    VIEW ann b 2027-01-01T00:00:00Z
+    ENTER ann e1 2027-01-01T00:00:00Z
+    """
+  with_events(lines, () => {
+    expect recency_shares(ask("EXPLAIN e1")) == [333_333, 333_333, 333_334]
+    expect ask("VIEWS recency decimals=1") == """
+      OK 4
+      total entries=1 unclaimed=0 credit=1000000
+      dropped entries=0
+      campaign a clicked=400000 viewed=300000 plain=700000 change=0
+      campaign b clicked=0 viewed=300000 plain=300000 change=0
+      """
+  })
+}
+
+test "shares of the same number of millionths tie in rounding, though one contact is newer" {
+  lines = """
+    VIEW ann a 2027-01-01T00:00:00Z
+    VIEW ann a 2027-01-01T00:00:00.001Z
+    ENTER ann e1 2027-01-01T00:00:00.001Z
+    """
+  with_events(lines, () => {
+    expect recency_shares(ask("EXPLAIN e1")) == [500_000, 500_000]
+    expect recency_shares(ask("EXPLAIN e1 decimals=0")) == [1_000_000, 0]
+  })
+}
+
 test "campaigns whose parts tie go by their first contacts" {
   lines = """
     VIEW ann banner 2027-01-01T00:00:00Z

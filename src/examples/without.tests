@@ -78,3 +78,27 @@ test "another chain takes the place of one that's left out" {
       """
   })
 }
+
+test "a long chain is cut by a left-out token" {
+  set_time_limit(120s)
+  var lines = "CLICK t0 poster 2027-01-01T00:00:00Z"
+  for i in 1..=2_000 {
+    lines.add("\nINVITE t{i - 1} t{i} 2027-01-02T00:00:00Z")
+    lines.add("\nENTER t{i} e{i.zero_pad(4)} 2027-01-03T00:00:00Z")
+  }
+
+  with_events(lines, () => {
+    expect ask("UNCLAIMED") == "OK 0"
+    expect ask("UNCLAIMED without=t1997") == """
+      OK 3
+      enter t1998 e1998 2027-01-03T00:00:00Z reason=no-contact
+      enter t1999 e1999 2027-01-03T00:00:00Z reason=word-of-mouth
+      enter t2000 e2000 2027-01-03T00:00:00Z reason=word-of-mouth
+      """
+    expect ask("RANK last without=t1997") == """
+      OK 2
+      total entries=1999 unclaimed=3 credit=1996000000 left-out=1
+      1 poster credit=1996000000 percent=100.0 invited=1996000000
+      """
+  })
+}

@@ -1,12 +1,25 @@
 // How a connection's lines are read and answered, and when it's closed.
+import server/fakes
 import server/scenarios { checkpoint, send_sigterm, write_bytes }
-import ../harness { ask, planner_key, send, sender_key, with_server }
+import ../harness { ask, planner_key, send, sender_key, with_events, with_server }
 
 with scenarios
 
 test "a bad line doesn't stop a sender's later lines" {
   with_server(() => {
     expect send("HELLO\nENTER ann e1 2027-01-05T12:00:00Z") == "ERR unknown-command\nOK"
+  })
+}
+
+test "any blanks separate words, but commands are in capitals and a role can't be changed" {
+  lines = """
+    ENTER\tann  e1 2027-01-05T12:00:00Z\r
+    enter bob e2 2027-01-05T12:00:00Z
+    AUTH planner {planner_key}
+    BUSIEST
+    """
+  with_server(() => {
+    expect send(lines) == "OK\nERR unknown-command\nERR unknown-command\nERR forbidden"
   })
 }
 
@@ -38,6 +51,23 @@ test "a line that's too long closes the connection" {
     reply = write_bytes("site", "x".repeat(1_025) + "\n", 1s)
     expect reply.bytes() == "ERR too-long\n"
     expect reply.is_closed()
+  })
+}
+
+test "a planner that closes its sending side gets its replies, and then the connection closes" {
+  with_events("ENTER ann e1 2027-01-05T12:00:00Z", () => {
+    request = "AUTH planner {planner_key}\nBUSIEST\nUNCLAIMED\n"
+    sent_at = Clock.monotonic()
+    (reply, closed_at) = fakes.send_request(8090, request, half_close: true, read_delay_ms: 0)
+    expect reply == """
+      OK
+      OK 1
+      token ann events=1
+      OK 1
+      enter ann e1 2027-01-05T12:00:00Z reason=no-contact
+
+      """
+    expect closed_at - sent_at < 1s
   })
 }
 
