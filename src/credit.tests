@@ -1,5 +1,6 @@
 import ./events { Entry, Event, Token }
-import ./samples { click, day, invite, state_of, view }
+import ./queries { Options }
+import ./samples { click, day, invite, journey_of, view }
 
 // Describes the shares of an entry of Ann's on day 40, whose window begins on day 10.
 fn shares_of(
@@ -9,13 +10,7 @@ fn shares_of(
   view_weight: ViewWeight = 100,
   decimals: Decimals = 6,
 ) -> List<Text> {
-  saved = state_of(history)
-  journey = journeys.assemble(
-    saved.without(Set()),
-    Entry { token: "ann", at: day(40) },
-    24h * 30,
-    journeys.ViewFilter {},
-  )
+  journey = journey_of(history, Entry { token: "ann", at: day(40) }, Options {})
   divide(journey, rule, half_life, view_weight, decimals)
     .map(share => "{share.contact.campaign} {share.amount}")
     .sorted()

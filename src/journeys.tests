@@ -1,10 +1,10 @@
 import ./events { Event }
-import ./samples { click, day, invite, state_of, view }
+import ./queries { Options }
+import ./samples { click, day, invite, journey_of, view }
 
 // Describes the steps before an entry of Ann's on day 40, whose window begins on day 10.
 fn steps_of(history: [Event], views: ViewFilter = ViewFilter {}) -> List<Text> {
-  saved = state_of(history)
-  found = assemble(saved.without(Set()), Entry { token: "ann", at: day(40) }, 24h * 30, views)
+  found = journey_of(history, Entry { token: "ann", at: day(40) }, Options { views })
   expect found.is_claimed() == not found.steps().is_empty()
   found.steps().sorted_by(step => step.at()).map(step => match step {
     :contact(contact) => "{contact.token}:{contact.campaign}"

@@ -3,9 +3,8 @@
 import random
 import ./credit { Rule, Share }
 import ./events { Campaign, Contact, Entry, Event, Invitation, Token }
-import ./journeys { ViewFilter }
 import ./queries { Options }
-import ./samples { click, day, invite, random_game, random_history, state_of, view }
+import ./samples { click, day, invite, journey_of, random_game, random_history, state_of, view }
 import ./sweep
 
 // Events fall on days 0 to 9, so some are too old for this entry and some too late.
@@ -118,12 +117,15 @@ fn time_of(step: Node) -> Moment {
 }
 
 fn real_shares(history: [Event], rule: Rule) -> List<(Contact, Int)> {
-  saved = state_of(history)
-  journey = journeys.assemble(saved.without(Set()), entry, window, ViewFilter {})
+  journey = journey_of(history, entry, Options { window })
   credit.divide(journey, rule, 24h, 100, 6).map(share => (share.contact, share.amount))
 }
 
-test "each rule agrees with the model" (seed: u64) {
+// The test of any entry and options, below, checks one person's split at a time. This one bounds
+// how far a share drifts down a whole chain, in histories that have more invitations and more ties.
+test "in a crowded history, each share is near its exact value, however long its chain" (
+  seed: u64,
+) {
   history = random_history(seed)
   options = Options { window, half_life: 24h }
   exact = spread(steps_of(history, entry, options), 1e6, options)
@@ -164,13 +166,13 @@ fn expect_fair_split(steps: [Node], pot: Int, options: Options, shares: [Share])
   expect gains.all(a => gains.all(b => a - b < 1.001))
 }
 
-test "each rule agrees with the model for any entry and any options" (seed: u64) {
+test "for any entry and options, each rule pays as the model does, and each split is fair" (
+  seed: u64,
+) {
   game = random_game(seed)
-  saved = state_of(game.history)
   Options { half_life, view_weight, .. } = game.options
   for (_, entered) in game.entries() {
-    journey =
-      journeys.assemble(saved.without(Set()), entered, game.options.window, game.options.views)
+    journey = journey_of(game.history, entered, game.options)
     steps = steps_of(game.history, entered, game.options)
     whole = ads_in(steps).map(contact => Share { contact, amount: 1_000_000 })
     by_time = whole.sorted_by(share => order_of(:contact(share.contact)))
@@ -237,8 +239,7 @@ test "of two steps that weigh the same, the first in the order of ties gets a le
 ) {
   var rng = random.new(seed)
   for history in List.filled_by(20, _ => steps_that_may_tie(edit rng)) + [random_history(seed)] {
-    saved = state_of(history)
-    journey = journeys.assemble(saved.without(Set()), entry, window, ViewFilter {})
+    journey = journey_of(history, entry, Options { window })
     for view_weight in [any_weight, 25, 50, 100] {
       options = Options { window, view_weight, half_life: 24h }
       shares = options.shares(journey, :recency)
@@ -302,10 +303,8 @@ pub fn rounded(unrounded: [Share], decimals: Int, entrant: Token) -> List<Share>
 
 test "rounding agrees with the model, and no parts, or shares of one, could be nearer" (seed: u64) {
   game = random_game(seed)
-  saved = state_of(game.history)
   for (_, entered) in game.entries() {
-    journey =
-      journeys.assemble(saved.without(Set()), entered, game.options.window, game.options.views)
+    journey = journey_of(game.history, entered, game.options)
     unrounded = Options { ..game.options, decimals: 6 }.shares(journey, :recency)
     exact = by_contact(unrounded)
     for decimals in 0..=6 {

@@ -5,19 +5,17 @@ import random
 import time { Timestamp }
 import ./credit { Rule }
 import ./events { Campaign, Contact, ContactKind, Entry, EntryId, Event, Invitation, Token }
-import ./journeys
 import ./model
 import ./protocol
 import ./queries { Options, Query, Question }
 import ./replies
-import ./samples { Game, people, random_game, state_of }
+import ./samples { Game, journey_of, people, random_game, state_of }
 
 // What one contact earns from one entry, under each rule.
 data Payment { id: EntryId, ad: Contact, is_invited: Bool, amounts: [Int; 3] }
 
 fn payments_for(game: Game, id: EntryId, entry: Entry) -> List<Payment> {
-  saved = state_of(game.history)
-  journey = journeys.assemble(saved.without(Set()), entry, game.options.window, game.options.views)
+  journey = journey_of(game.history, entry, game.options)
   unrounded = credit.divide(journey, :recency, game.options.half_life, game.options.view_weight, 6)
   shares = model.rounded(unrounded, game.options.decimals, entry.token)
   ads = model.ads_in(model.steps_of(game.history, entry, game.options))

@@ -1,7 +1,7 @@
 // Short ways to write events in tests. Times are in days.
 import random
 import ./events { Campaign, Contact, Entry, EntryId, Event, Invitation, Token }
-import ./journeys { ViewFilter }
+import ./journeys { Journey, ViewFilter }
 import ./queries { Options }
 import ./state { State }
 
@@ -27,6 +27,11 @@ pub fn state_of(history: [Event]) -> State {
   var saved = state.new()
   for event in history { saved.add(event) }
   saved
+}
+
+pub fn journey_of(history: [Event], entry: Entry, options: Options) -> Journey {
+  saved = state_of(history)
+  journeys.assemble(saved.without(Set()), entry, options.window, options.views)
 }
 
 pub const people: List<Token> = ["ann", "bob", "cy", "di", "ed"]
