@@ -1,5 +1,5 @@
 import ./events { Entry, Event, Token }
-import ./queries { Options }
+import ./lookback { Lookback }
 import ./samples { click, day, invite, journey_of, view }
 
 // Describes the shares of an entry of Ann's on day 40, whose window begins on day 10.
@@ -10,7 +10,7 @@ fn shares_of(
   view_weight: ViewWeight = 100,
   decimals: Decimals = 6,
 ) -> List<Text> {
-  journey = journey_of(history, Entry { token: "ann", at: day(40) }, Options {})
+  journey = journey_of(history, Entry { token: "ann", at: day(40) }, Lookback {})
   divide(journey, rule, half_life, view_weight, decimals)
     .map(share => "{share.contact.campaign} {share.amount}")
     .sorted()

@@ -24,7 +24,7 @@ pub data Effect {
 // Whether the entry is in the report, and would be claimed if views weren't discounted, but isn't.
 spec fn is_dropped(state: FilteredState, entry: Entry, options: Options) -> Bool {
   is_unclaimed(state, entry, options)
-    and any ad: Contact { reach.is_behind(state, entry, options.window, ad) }
+    and any ad: Contact { reach.is_behind(state, entry, options.lookback.window, ad) }
 }
 
 pub fn measure(state: FilteredState, rule: Rule, options: Options) -> Effect {
@@ -34,7 +34,7 @@ pub fn measure(state: FilteredState, rule: Rule, options: Options) -> Effect {
   // No credit is lost unnoticed, and only a view window can lose any.
   claim result.changes.sum(change => change.clicked + change.viewed - change.plain)
     == -result.dropped * entry_worth
-  claim if options.views.max_age is none { result.dropped == 0 }
+  claim if options.lookback.view_window is none { result.dropped == 0 }
 
   plain = add_up(state, options.plain())
   discounted = add_up(state, options)

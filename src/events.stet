@@ -32,3 +32,8 @@ pub type Event = contact(Contact) | invitation(Invitation) | entry(EntryId, Entr
 pub data Period { first: Moment, last: Moment }
 
 pub fn Period.has(self, moment: Moment) -> Bool { @first <= moment <= @last }
+
+// The period of that length which ends at the entry.
+pub fn Entry.period_before(self, length: Duration) -> Period {
+  Period { first: @at - length, last: @at }
+}

@@ -3,20 +3,9 @@
 part proofs/search
 
 import ./events { Contact, Entry, Invitation, Period, Token }
+import ./lookback { Lookback, Window }
 import ./reach
 import ./state { FilteredState }
-
-// How long before an entry a step may be.
-pub type Window = Duration where it >= 0s
-
-// Which of the views in an entry's window aren't steps. By default they all are.
-pub data ViewFilter {
-  max_age: Window? = none,         // measured at the entry
-  yields_to_clicks: Bool = false,  // If any click is behind the entry, no view is a step.
-}
-
-// How old a view can be at an entry, and still count.
-pub fn ViewFilter.longest_age(self, window: Window) -> Window { min(@max_age else window, window) }
 
 // An invitation's `source` is the position of the leg that holds its inviter's steps.
 pub type Step = contact(Contact) | invitation(invitation: Invitation, source: Size)
@@ -119,32 +108,34 @@ spec fn lead_onward(legs: [Leg]) -> Bool {
 // An invitation, and the position of the leg in which its guest got it.
 data Link { invitation: Invitation, guest_leg: Size }
 
-pub fn assemble(state: FilteredState, entry: Entry, window: Window, views: ViewFilter) -> Journey {
-  claim result.entry == entry and result.window == window
+pub fn assemble(state: FilteredState, entry: Entry, lookback: Lookback) -> Journey {
+  claim result.entry == entry and result.window == lookback.window
 
   // It has each contact that may earn from the entry, and no other. One is enough for a claim.
   claim every contact: Contact {
-    result.has(contact) == reach.may_earn(state, entry, window, views, contact)
+    result.has(contact) == reach.may_earn(state, entry, lookback, contact)
   }
 
-  claim result.is_claimed() == reach.can_be_claimed(state, entry, window, views)
+  claim result.is_claimed() == reach.can_be_claimed(state, entry, lookback)
 
   // No view is older than the view window, or competes with a click that's preferred.
   claim every ad: Contact {
     if result.has(ad) and ad.kind is :view {
-      entry.at - ad.at <= (views.max_age else window)
-        and not (views.yields_to_clicks and reach.has_click_behind(state, entry, window))
+      entry.at - ad.at <= (lookback.view_window else lookback.window)
+        and not (lookback.prefers_clicks and reach.has_click_behind(state, entry, lookback.window))
     }
   }
 
   // A discount costs no click its place, and only a shorter view window can cost the entry its
   // claim.
   claim every ad: Contact {
-    if ad.kind is :click { result.has(ad) == reach.is_behind(state, entry, window, ad) }
+    if ad.kind is :click {
+      result.has(ad) == reach.is_behind(state, entry, lookback.window, ad)
+    }
   }
 
-  claim if (views.max_age else window) >= window {
-    result.is_claimed() == any ad: Contact { reach.is_behind(state, entry, window, ad) }
+  claim if (lookback.view_window else lookback.window) >= lookback.window {
+    result.is_claimed() == any ad: Contact { reach.is_behind(state, entry, lookback.window, ad) }
   }
 
   // No credit can go to a left-out token's contacts, or through its invitations.
@@ -152,14 +143,13 @@ pub fn assemble(state: FilteredState, entry: Entry, window: Window, views: ViewF
 
   // The search doesn't depend on the contacts that it finds, so dropping views afterward is the
   // same as if they were absent.
-  var (legs, followed, reads) = search(state, entry, window)
-  prove has_click(legs) == reach.has_click_behind(state, entry, window)
-  drop_views(edit legs, entry, views)
-  prove every leg in legs { is_behind_entry(leg, state, entry, window) }
-  prove (any leg in legs { leg.steps.size > 0 })
-    == reach.can_be_claimed(state, entry, window, views)
+  var (legs, followed, reads) = search(state, entry, lookback.window)
+  prove has_click(legs) == reach.has_click_behind(state, entry, lookback.window)
+  drop_views(edit legs, entry, lookback)
+  prove every leg in legs { is_behind_entry(leg, state, entry, lookback.window) }
+  prove (any leg in legs { leg.steps.size > 0 }) == reach.can_be_claimed(state, entry, lookback)
   add_invitations(edit legs, followed)
-  Journey { entry, window, legs, reads }
+  Journey { entry, window: lookback.window, legs, reads }
 }
 
 // Returns the legs, with only contacts for steps, the link that led to each leg but the first, and
@@ -176,8 +166,8 @@ fn search(state: FilteredState, entry: Entry, window: Window) -> (List<Leg>, Lis
     (any leg in result.0 { leg.has(contact) }) == reach.is_behind(state, entry, window, contact)
   }
 
-  lookback = Period { first: entry.at - window, last: entry.at }
-  var legs: List<Leg> = [read_leg(state, entry.token, lookback)]
+  period = entry.period_before(window)
+  var legs: List<Leg> = [read_leg(state, entry.token, period)]
   var covered_until = Map.of_pairs([(entry.token, entry.at)])
   var waiting = links_into(state, legs[0], 0)  // a stack, with the latest invitation on top
   var followed = List<Link>()                  // `followed[i]` led to `legs[i + 1]`
@@ -195,8 +185,8 @@ fn search(state: FilteredState, entry: Entry, window: Window) -> (List<Leg>, Lis
       other.guest_leg < legs.size and other.invitation.at <= entry.at
     }
 
-    invariant every _, until in covered_until { lookback.first <= until }
-    invariant every other in waiting { lookback.first <= other.invitation.at }
+    invariant every _, until in covered_until { period.first <= until }
+    invariant every other in waiting { period.first <= other.invitation.at }
     invariant every i in 0..followed.size { followed[i].guest_leg <= i }
     invariant every other in followed { state.has_invitation(other.invitation) }
 
@@ -204,8 +194,8 @@ fn search(state: FilteredState, entry: Entry, window: Window) -> (List<Leg>, Lis
     invariant every leg in legs { is_behind_entry(leg, state, entry, window) }
     invariant every other in waiting { leads_to_entry(other, state, entry) }
     invariant is_covered(covered_until, entry.token, entry.at)
-    invariant misses_no_contact(state, lookback.first, covered_until, legs)
-    invariant misses_no_invitation(state, lookback.first, covered_until, waiting)
+    invariant misses_no_contact(state, period.first, covered_until, legs)
+    invariant misses_no_invitation(state, period.first, covered_until, waiting)
 
     Invitation { inviter, at, .. } = link.invitation
     links_read += 1
@@ -215,7 +205,7 @@ fn search(state: FilteredState, entry: Entry, window: Window) -> (List<Leg>, Lis
     if covered is some(until) and at <= until { continue }
 
     proof chain_grows(link, state, entry, legs.size)
-    first = if covered is some(until) { until + 1us } else { lookback.first }
+    first = if covered is some(until) { until + 1us } else { period.first }
     leg = read_leg(state, inviter, Period { first, last: at })
     covered_until[inviter] = at
     waiting.append(links_into(state, leg, legs.size))
@@ -261,7 +251,7 @@ fn links_into(state: FilteredState, leg: Leg, position: Size) -> List<Link> {
     .map(invitation => Link { invitation, guest_leg: position })
 }
 
-fn drop_views(edit legs: List<Leg>, entry: Entry, views: ViewFilter) {
+fn drop_views(edit legs: List<Leg>, entry: Entry, lookback: Lookback) {
   claim cover_the_same(legs, old legs) and gain_only([], legs, old legs)
   claim every i in 0..legs.size {
     if repeats_no_contact((old legs)[i]) { repeats_no_contact(legs[i]) }
@@ -270,14 +260,14 @@ fn drop_views(edit legs: List<Leg>, entry: Entry, views: ViewFilter) {
   claim every i in 0..legs.size {
     every ad: Contact {
       legs[i].has(ad)
-        == ((old legs)[i].has(ad) and reach.passes(views, ad, entry, has_click(old legs)))
+        == ((old legs)[i].has(ad) and reach.passes(lookback, ad, entry, has_click(old legs)))
     }
   }
 
-  if views.yields_to_clicks and legs.any(leg => leg.steps.any(step => step.is_click())) {
+  if lookback.prefers_clicks and legs.any(leg => leg.steps.any(step => step.is_click())) {
     for edit leg in legs { leg.steps.retain(step => not step.is_view()) }
-  } else if views.max_age is some(max_age) {
-    oldest = entry.at - max_age
+  } else if lookback.view_window is some(view_window) {
+    oldest = entry.at - view_window
     for edit leg in legs {
       leg.steps.retain(step => not step.is_view() or step.at() >= oldest)
     }

@@ -1,10 +1,9 @@
 import ./events { Event }
-import ./queries { Options }
 import ./samples { click, day, invite, journey_of, view }
 
 // Describes the steps before an entry of Ann's on day 40, whose window begins on day 10.
-fn steps_of(history: [Event], views: ViewFilter = ViewFilter {}) -> List<Text> {
-  found = journey_of(history, Entry { token: "ann", at: day(40) }, Options { views })
+fn steps_of(history: [Event], lookback: Lookback = Lookback {}) -> List<Text> {
+  found = journey_of(history, Entry { token: "ann", at: day(40) }, lookback)
   expect found.is_claimed() == not found.steps().is_empty()
   found.steps().sorted_by(step => step.at()).map(step => match step {
     :contact(contact) => "{contact.token}:{contact.campaign}"
@@ -76,15 +75,15 @@ test "a view's age is measured at the entry, and clicks and invitations may be o
     view("bob", "oldest", 35),
     invite("bob", "ann", 36),
   ]
-  expect steps_of(history, ViewFilter { max_age: 24h * 5 })
+  expect steps_of(history, Lookback { view_window: 24h * 5 })
     == ["cy:radio", "cy>ann", "bob:oldest", "bob>ann"]
-  expect steps_of(history, ViewFilter { max_age: 24h * 4 }) == ["cy:radio", "cy>ann"]
+  expect steps_of(history, Lookback { view_window: 24h * 4 }) == ["cy:radio", "cy>ann"]
 }
 
 test "a click sets views aside just if it could earn from the entry" {
   history = [view("ann", "banner", 20), invite("cy", "bob", 15), invite("bob", "ann", 30)]
-  views = ViewFilter { yields_to_clicks: true }
-  expect steps_of(history[..] + [click("cy", "radio", 10)], views)
+  lookback = Lookback { prefers_clicks: true }
+  expect steps_of(history[..] + [click("cy", "radio", 10)], lookback)
     == ["cy:radio", "cy>bob", "bob>ann"]
 
   useless = each(
@@ -93,5 +92,5 @@ test "a click sets views aside just if it could earn from the entry" {
     click("cy", "after-inviting", 16),
     click("di", "strangers", 20),
   )
-  expect steps_of(history[..] + [useless], views) == ["ann:banner"]
+  expect steps_of(history[..] + [useless], lookback) == ["ann:banner"]
 }

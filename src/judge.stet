@@ -1,6 +1,7 @@
 // Tells whether entries are claimed, for a report that doesn't need their steps.
-import ./events { Entry, EntryId, Period }
-import ./journeys { ViewFilter, Window }
+import ./events { Entry, EntryId }
+import ./journeys
+import ./lookback { Lookback }
 import ./reach
 import ./state { FilteredState }
 import ./sweep
@@ -13,29 +14,28 @@ const sweep_cost = 4
 // are asked about. So a judge traces until that has cost as much as a sweep, and then sweeps.
 pub type Judge {
   pub readonly state: read FilteredState,
-  pub readonly window: Window,
-  pub readonly views: ViewFilter,
+  pub readonly lookback: Lookback,
   reads_left: Int,
   unclaimed: Set<Entry>? = none,  // what the sweep found
 }
-  claim if @unclaimed is some(found) { sweep.lists_the_unclaimed(found, @state, @window, @views) }
+  claim if @unclaimed is some(found) { sweep.lists_the_unclaimed(found, @state, @lookback) }
 
-pub fn Judge.new(state: FilteredState, window: Window, views: ViewFilter) -> Judge {
-  Judge { state, window, views, reads_left: sweep_cost * state.saved.event_count() }
+pub fn Judge.new(state: FilteredState, lookback: Lookback) -> Judge {
+  Judge { state, lookback, reads_left: sweep_cost * state.saved.event_count() }
 }
 
 pub fn Judge.is_claimed(edit self, entry: Entry) -> Bool {
   proved require any id: EntryId { @state.saved.entries.row(id) == entry }
-  claim result == reach.can_be_claimed(@state, entry, @window, @views)
+  claim result == reach.can_be_claimed(@state, entry, @lookback)
 
   if @unclaimed is some(found) { return not found.has(entry) }
 
   // Most entrants have just seen an ad themselves.
-  recent = Period { first: entry.at - @views.longest_age(@window), last: entry.at }
+  recent = entry.period_before(@lookback.max_view_age())
   if @state.has_contact_in(entry.token, recent) { return true }
 
-  journey = journeys.assemble(@state, entry, @window, @views)
+  journey = journeys.assemble(@state, entry, @lookback)
   @reads_left -= journey.reads
-  if @reads_left < 0 { @unclaimed = sweep.find_unclaimed(@state, @window, @views) }
+  if @reads_left < 0 { @unclaimed = sweep.find_unclaimed(@state, @lookback) }
   journey.is_claimed()
 }

@@ -3,13 +3,14 @@
 import random
 import ./credit { Rule, Share }
 import ./events { Campaign, Contact, Entry, Event, Invitation, Token }
+import ./lookback { Lookback }
 import ./queries { Options }
 import ./samples { click, day, invite, journey_of, random_game, random_history, state_of, view }
 import ./sweep
 
 // Events fall on days 0 to 9, so some are too old for this entry and some too late.
 const entry = Entry { token: "ann", at: day(8) }
-const window = 24h * 7
+const week = Lookback { window: 24h * 7 }
 
 pub type Node = ad(Contact) | friend(sent: Invitation, steps: List<Node>)
 
@@ -22,13 +23,13 @@ pub fn order_of(event: Event) -> (Moment, Int, Text, Text) {
 }
 
 // The entry is traced as if the views that don't count were absent.
-pub fn steps_of(history: [Event], entered: Entry, options: Options) -> List<Node> {
-  view_window = options.views.max_age else options.window
+pub fn steps_of(history: [Event], entered: Entry, lookback: Lookback) -> List<Node> {
+  view_window = lookback.view_window else lookback.window
   recent =
     history.filter(event => not is_view(event) or order_of(event).0 >= entered.at - view_window)
-  steps = trace_back(recent, entered, options.window)
-  if options.views.yields_to_clicks and ads_in(steps).any(ad => ad.kind is :click) {
-    return trace_back(history.filter(event => not is_view(event)), entered, options.window)
+  steps = trace_back(recent, entered, lookback.window)
+  if lookback.prefers_clicks and ads_in(steps).any(ad => ad.kind is :click) {
+    return trace_back(history.filter(event => not is_view(event)), entered, lookback.window)
   }
 
   steps
@@ -36,10 +37,10 @@ pub fn steps_of(history: [Event], entered: Entry, options: Options) -> List<Node
 
 fn is_view(event: Event) -> Bool { event is :contact(ad) and ad.kind is :view }
 
-fn trace_back(history: [Event], entered: Entry, lookback: Duration) -> List<Node> {
+fn trace_back(history: [Event], entered: Entry, window: Duration) -> List<Node> {
   var used = List<Event>()
   events = history.filter(event => event is not :entry(_, _)).sorted_by(order_of).reversed()
-  steps_before(events, [entered.token], entered.at - lookback, entered.at, edit used)
+  steps_before(events, [entered.token], entered.at - window, entered.at, edit used)
 }
 
 // Returns the steps of the last person on a chain of invitations, latest first. Each event is used
@@ -117,7 +118,7 @@ fn time_of(step: Node) -> Moment {
 }
 
 fn real_shares(history: [Event], rule: Rule) -> List<(Contact, Int)> {
-  journey = journey_of(history, entry, Options { window })
+  journey = journey_of(history, entry, week)
   credit.divide(journey, rule, 24h, 100, 6).map(share => (share.contact, share.amount))
 }
 
@@ -127,8 +128,8 @@ test "in a crowded history, each share is near its exact value, however long its
   seed: u64,
 ) {
   history = random_history(seed)
-  options = Options { window, half_life: 24h }
-  exact = spread(steps_of(history, entry, options), 1e6, options)
+  options = Options { lookback: week, half_life: 24h }
+  exact = spread(steps_of(history, entry, week), 1e6, options)
 
   ads = exact.map(((ad, _)) => ad)
   earliest = ads.sorted_by(ad => order_of(:contact(ad))).first_items(1).map(ad => (ad, 1_000_000))
@@ -172,8 +173,8 @@ test "for any entry and options, each rule pays as the model does, and each spli
   game = random_game(seed)
   Options { half_life, view_weight, .. } = game.options
   for (_, entered) in game.entries() {
-    journey = journey_of(game.history, entered, game.options)
-    steps = steps_of(game.history, entered, game.options)
+    journey = journey_of(game.history, entered, game.options.lookback)
+    steps = steps_of(game.history, entered, game.options.lookback)
     whole = ads_in(steps).map(contact => Share { contact, amount: 1_000_000 })
     by_time = whole.sorted_by(share => order_of(:contact(share.contact)))
     expect credit.divide(journey, :first, half_life, view_weight, 6) == by_time.first_items(1)
@@ -239,11 +240,11 @@ test "of two steps that weigh the same, the first in the order of ties gets a le
 ) {
   var rng = random.new(seed)
   for history in List.filled_by(20, _ => steps_that_may_tie(edit rng)) + [random_history(seed)] {
-    journey = journey_of(history, entry, Options { window })
+    journey = journey_of(history, entry, week)
     for view_weight in [any_weight, 25, 50, 100] {
-      options = Options { window, view_weight, half_life: 24h }
+      options = Options { lookback: week, view_weight, half_life: 24h }
       shares = options.shares(journey, :recency)
-      expect_ties_in_order(steps_of(history, entry, options), options, shares)
+      expect_ties_in_order(steps_of(history, entry, week), options, shares)
     }
   }
 }
@@ -253,8 +254,9 @@ test "a sweep finds the entries that have no steps in the model" (seed: u64) {
   game = random_game(seed)
   saved = state_of(game.history)
   entries = game.entries().map(((_, entered)) => entered)
-  expect sweep.find_unclaimed(saved.without(Set()), game.options.window, game.options.views)
-    == Set.of(entries.filter(entered => steps_of(game.history, entered, game.options).is_empty()))
+  expect sweep.find_unclaimed(saved.without(Set()), game.options.lookback) == Set.of(
+    entries.filter(entered => steps_of(game.history, entered, game.options.lookback).is_empty())
+  )
 }
 
 // Rounds each amount to its nearest unit. Then, until they add up, it moves the one that's closest
@@ -304,7 +306,7 @@ pub fn rounded(unrounded: [Share], decimals: Int, entrant: Token) -> List<Share>
 test "rounding agrees with the model, and no parts, or shares of one, could be nearer" (seed: u64) {
   game = random_game(seed)
   for (_, entered) in game.entries() {
-    journey = journey_of(game.history, entered, game.options)
+    journey = journey_of(game.history, entered, game.options.lookback)
     unrounded = Options { ..game.options, decimals: 6 }.shares(journey, :recency)
     exact = by_contact(unrounded)
     for decimals in 0..=6 {

@@ -3,7 +3,7 @@ import time
 import ./access { Role }
 import ./credit { Decimals, HalfLife, Rule, ViewWeight }
 import ./events { Campaign, Contact, ContactKind, Entry, EntryId, Event, Invitation, Token }
-import ./journeys { Window }
+import ./lookback { Window }
 import ./queries { Options, Query, Question }
 import ./rejection { Rejection }
 
@@ -88,11 +88,11 @@ fn parse_options(words: [Str], allowed: [Str]) -> Options {
     (name, some(value)) = word.cut('=') else fail Rejection.bad_option
     if not allowed.has(name) or not given.add(name) { fail Rejection.bad_option }
     match name {
-      "window" => options.window = Window(parse_duration(value))
-      "view-window" => options.views.max_age = Window(parse_duration(value))
+      "window" => options.lookback.window = Window(parse_duration(value))
+      "view-window" => options.lookback.view_window = Window(parse_duration(value))
       "prefer" => {
         if value != "clicks" { fail Rejection.bad_option }
-        options.views.yields_to_clicks = true
+        options.lookback.prefers_clicks = true
       }
       "half-life" =>
         options.half_life = HalfLife.of(parse_duration(value)) else fail Rejection.bad_option
@@ -110,7 +110,7 @@ fn parse_options(words: [Str], allowed: [Str]) -> Options {
     fail Rejection.bad_option
   }
 
-  if options.views.max_age is some(max_age) and max_age > options.window {
+  if options.lookback.view_window is some(view_window) and view_window > options.lookback.window {
     fail Rejection.bad_option
   }
 

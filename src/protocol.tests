@@ -1,3 +1,5 @@
+import ./lookback { Lookback }
+
 expect parse_event("") fails :unknown_command
 expect parse_event([0xff]) fails :unknown_command
 expect parse_event("ENTER ann e1") fails :bad_arguments
@@ -80,18 +82,20 @@ expect parse_query(
 ) fails :bad_option
 
 expect parse_query("EXPLAIN") fails :bad_arguments
-expect parse_query("EXPLAIN e1").options == Options { window: 720h, half_life: 168h }
+
+expect parse_query("EXPLAIN e1").options
+  == Options { lookback: Lookback { window: 720h }, half_life: 168h }
 
 expect parse_query("EXPLAIN e1 half-life=90m window=2d").options
-  == Options { window: 48h, half_life: 90m }
+  == Options { lookback: Lookback { window: 48h }, half_life: 90m }
 
 expect parse_query("EXPLAIN e1 window=0s half-life=3h").options
-  == Options { window: 0s, half_life: 3h }
+  == Options { lookback: Lookback { window: 0s }, half_life: 3h }
 
 test "the view window can't be longer than the window, whichever is given first" {
   command = each("COMPARE", "RANK last", "VIEWS last", "UNCLAIMED", "EXPLAIN e1")
-  expect parse_query("{command} view-window=30d").options.views.max_age == 720h
-  expect parse_query("{command} view-window=40d window=40d").options.views.max_age == 960h
+  expect parse_query("{command} view-window=30d").options.lookback.view_window == 720h
+  expect parse_query("{command} view-window=40d window=40d").options.lookback.view_window == 960h
   for options in [
     "view-window=31d",
     "view-window=2592001s",

@@ -1,15 +1,15 @@
 // What planners ask.
 import ./credit { all_decimals, Decimals, HalfLife, Rule, Share, ViewWeight }
 import ./events { Entry, EntryId, Token }
-import ./journeys { Journey, ViewFilter, Window }
+import ./journeys { Journey }
+import ./lookback { Lookback }
 
 pub data Query { question: Question, options: Options }
 
 pub type Question = explain(EntryId) | rank(Rule) | views(Rule) | compare | unclaimed | busiest
 
 pub data Options {
-  window: Window = 24h * 30,
-  views: ViewFilter = ViewFilter {},
+  lookback: Lookback = Lookback {},
   half_life: HalfLife = 24h * 7,
   view_weight: ViewWeight = 100,
   decimals: Decimals = all_decimals,
@@ -20,7 +20,9 @@ pub data Options {
 }
 
 // The same options, with no discount on views.
-pub fn Options.plain(self) -> Options { Options { ..self, views: ViewFilter {}, view_weight: 100 } }
+pub fn Options.plain(self) -> Options {
+  Options { ..self, lookback: @lookback.plain(), view_weight: 100 }
+}
 
 // Every report gets an entry's shares from here, so that its figures agree with EXPLAIN's.
 pub fn Options.shares(self, journey: Journey, rule: Rule) -> List<Share> {

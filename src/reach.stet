@@ -1,8 +1,8 @@
 // Says which contacts may earn from an entry, in terms of the saved events that aren't left
 // out. Only claims use this. It must share no code with journeys.stet, which is proved to find just
-// these contacts.
+// these contacts, so it reads a Lookback's fields and calls none of its methods.
 import ./events { Campaign, Contact, Entry, Invitation, Token }
-import ./journeys { ViewFilter }
+import ./lookback { Lookback, Window }
 import ./state { FilteredState }
 
 // Whether this person's steps at this moment came in time for the entry. Either they're the
@@ -53,49 +53,42 @@ pub spec fn has_click_behind(state: FilteredState, entry: Entry, window: Duratio
 pub spec fn may_earn(
   state: FilteredState,
   entry: Entry,
-  window: Duration,
-  views: ViewFilter,
+  lookback: Lookback,
   contact: Contact,
 ) -> Bool {
-  is_behind(state, entry, window, contact)
-    and passes(views, contact, entry, has_click_behind(state, entry, window))
+  is_behind(state, entry, lookback.window, contact)
+    and passes(lookback, contact, entry, has_click_behind(state, entry, lookback.window))
 }
 
-pub spec fn passes(views: ViewFilter, contact: Contact, entry: Entry, has_click: Bool) -> Bool {
-  is_too_old = views.max_age is some(max_age) and contact.at < entry.at - max_age
-  is_set_aside = views.yields_to_clicks and has_click
+pub spec fn passes(lookback: Lookback, contact: Contact, entry: Entry, has_click: Bool) -> Bool {
+  is_too_old = lookback.view_window is some(limit) and contact.at < entry.at - limit
+  is_set_aside = lookback.prefers_clicks and has_click
   contact.kind is :click or not (is_too_old or is_set_aside)
 }
 
-pub spec fn can_be_claimed(
-  state: FilteredState,
-  entry: Entry,
-  window: Duration,
-  views: ViewFilter,
-) -> Bool {
-  any contact: Contact { may_earn(state, entry, window, views, contact) }
+pub spec fn can_be_claimed(state: FilteredState, entry: Entry, lookback: Lookback) -> Bool {
+  any contact: Contact { may_earn(state, entry, lookback, contact) }
 }
 
 pub spec fn can_claim(
   campaign: Campaign,
   state: FilteredState,
   entry: Entry,
-  window: Duration,
-  views: ViewFilter,
+  lookback: Lookback,
 ) -> Bool {
   any contact: Contact {
-    contact.campaign == campaign and may_earn(state, entry, window, views, contact)
+    contact.campaign == campaign and may_earn(state, entry, lookback, contact)
   }
 }
 
 pub proof fn an_own_contact_is_enough(
   state: FilteredState,
   entry: Entry,
-  window: Duration,
+  window: Window,
   ad: Contact,
 ) {
   require state.has_contact(ad), ad.token == entry.token, entry.at - window <= ad.at <= entry.at
-  claim can_be_claimed(state, entry, window, ViewFilter {})
+  claim can_be_claimed(state, entry, Lookback { window })
 }
 
 pub proof fn is_a_chain(

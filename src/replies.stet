@@ -32,7 +32,7 @@ pub fn answer(saved: State, query: Query) -> Text {
 
 fn explanation(state: FilteredState, id: EntryId, options: Options) -> List<Text> {
   entry = state.entry(id) else fail Rejection.no_such_entry
-  journey = journeys.assemble(state, entry, options.window, options.views)
+  journey = journeys.assemble(state, entry, options.lookback)
   earnings = Map.of(Rule.all, rule => {
     shares = options.shares(journey, rule)
     (rule, Map.of(shares, share => (share.contact, share.amount)))

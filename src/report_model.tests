@@ -5,6 +5,7 @@ import random
 import time { Timestamp }
 import ./credit { Rule }
 import ./events { Campaign, Contact, ContactKind, Entry, EntryId, Event, Invitation, Token }
+import ./lookback { Lookback }
 import ./model
 import ./protocol
 import ./queries { Options, Query, Question }
@@ -15,10 +16,10 @@ import ./samples { Game, journey_of, people, random_game, state_of }
 data Payment { id: EntryId, ad: Contact, is_invited: Bool, amounts: [Int; 3] }
 
 fn payments_for(game: Game, id: EntryId, entry: Entry) -> List<Payment> {
-  journey = journey_of(game.history, entry, game.options)
+  journey = journey_of(game.history, entry, game.options.lookback)
   unrounded = credit.divide(journey, :recency, game.options.half_life, game.options.view_weight, 6)
   shares = model.rounded(unrounded, game.options.decimals, entry.token)
-  ads = model.ads_in(model.steps_of(game.history, entry, game.options))
+  ads = model.ads_in(model.steps_of(game.history, entry, game.options.lookback))
   by_time = ads.sorted_by(ad => model.order_of(:contact(ad)))
   ads.map(ad => {
     first = if ad == by_time[0] { 1_000_000 } else { 0 }
@@ -122,8 +123,9 @@ test "COMPARE agrees with the model" (seed: u64) {
 
 test "VIEWS agrees with the model" (seed: u64, rule: Rule) {
   game = random_game(seed)
-  Options { window, half_life, decimals, from, before, .. } = game.options
-  plain = Ledger(Game { ..game, options: Options { window, half_life, decimals, from, before } })
+  Options { half_life, decimals, from, before, .. } = game.options
+  lookback = Lookback { window: game.options.lookback.window }
+  plain = Ledger(Game { ..game, options: Options { lookback, half_life, decimals, from, before } })
   ledger = Ledger(game)
   dropped = ledger.unclaimed().count(entry => not plain.unclaimed().has(entry))
   var lines: List<Text> = [ledger.total_line(), "dropped entries={dropped}"]
@@ -142,8 +144,7 @@ test "VIEWS agrees with the model" (seed: u64, rule: Rule) {
 }
 
 fn reason_for(game: Game, entry: Entry) -> Text {
-  var unlimited = copy game.options
-  unlimited.views.max_age = none
+  unlimited = Lookback { ..game.options.lookback, view_window: none }
   if not model.steps_of(game.history, entry, unlimited).is_empty() { return "old-view" }
 
   ages = game.history.filter_map(event => match event {
@@ -153,8 +154,8 @@ fn reason_for(game: Game, entry: Entry) -> Text {
     else => none
   })
 
-  if ages.any(age => 0s <= age <= game.options.window) { return "word-of-mouth" }
-  if ages.any(age => age > game.options.window) { return "too-old" }
+  if ages.any(age => 0s <= age <= game.options.lookback.window) { return "word-of-mouth" }
+  if ages.any(age => age > game.options.lookback.window) { return "too-old" }
   if ages.any(age => age < 0s) { "too-late" } else { "no-contact" }
 }
 
@@ -174,7 +175,7 @@ test "EXPLAIN agrees with the model" (seed: u64) {
   game = random_game(seed)
   for (id, entry) in game.entries() {
     amounts = Map.of(payments_for(game, id, entry), paid => (paid.ad, paid.amounts))
-    steps = model.events_in(model.steps_of(game.history, entry, game.options))
+    steps = model.events_in(model.steps_of(game.history, entry, game.options.lookback))
     var lines = steps.sorted_by(model.order_of).map(step => match step {
       :invitation(sent) => "invite {sent.inviter} {sent.guest} {Timestamp.of(sent.at)}"
       :contact(ad) => {
@@ -235,8 +236,8 @@ test "BUSIEST agrees with the model" (seed: u64, invitations: List<(u8, u8)>) {
 
 // A line for each report that a planner could ask for with the game's windows and period.
 fn requests_for(game: Game) -> List<Text> {
-  var window = "window={game.options.window.seconds()}s"
-  if game.options.views.max_age is some(age) { window.add(" view-window={age.seconds()}s") }
+  var window = "window={game.options.lookback.window.seconds()}s"
+  if game.options.lookback.view_window is some(age) { window.add(" view-window={age.seconds()}s") }
   var period = ""
   if game.options.from is some(start) { period.add(" from={Timestamp.of(start)}") }
   if game.options.before is some(end) { period.add(" before={Timestamp.of(end)}") }

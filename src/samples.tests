@@ -1,7 +1,8 @@
 // Short ways to write events in tests. Times are in days.
 import random
 import ./events { Campaign, Contact, Entry, EntryId, Event, Invitation, Token }
-import ./journeys { Journey, ViewFilter }
+import ./journeys { Journey }
+import ./lookback { Lookback }
 import ./queries { Options }
 import ./state { State }
 
@@ -29,9 +30,9 @@ pub fn state_of(history: [Event]) -> State {
   saved
 }
 
-pub fn journey_of(history: [Event], entry: Entry, options: Options) -> Journey {
+pub fn journey_of(history: [Event], entry: Entry, lookback: Lookback) -> Journey {
   saved = state_of(history)
-  journeys.assemble(saved.without(Set()), entry, options.window, options.views)
+  journeys.assemble(saved.without(Set()), entry, lookback)
 }
 
 pub const people: List<Token> = ["ann", "bob", "cy", "di", "ed"]
@@ -101,10 +102,10 @@ pub fn random_game(seed: u64) -> Game {
   (a, b) = (grid.draw(edit rng), grid.draw(edit rng))
   window_ticks = rng.below(11)
   options = Options {
-    window: tick * window_ticks,
-    views: ViewFilter {
-      max_age: if rng.below(2) == 0 { tick * rng.below(window_ticks + 1) } else { none },
-      yields_to_clicks: rng.below(3) == 0,
+    lookback: Lookback {
+      window: tick * window_ticks,
+      view_window: if rng.below(2) == 0 { tick * rng.below(window_ticks + 1) } else { none },
+      prefers_clicks: rng.below(3) == 0,
     },
     half_life: pick([1s, tick / 3, tick, tick * 3, tick * 1_000], edit rng),
     from: if rng.below(3) == 0 { min(a, b) } else { none },

@@ -4,7 +4,7 @@
 part proofs/sweep
 
 import ./events { Contact, Entry, EntryId, Invitation, Token }
-import ./journeys { ViewFilter, Window }
+import ./lookback { Lookback }
 import ./reach
 import ./state { FilteredState }
 
@@ -16,36 +16,36 @@ type Reached = Map<Token, Moment>
 
 // It goes from the latest entry to the earliest, so an ad that hasn't expired for one entry hasn't
 // for the rest, and what's been reached stays reached.
-pub fn find_unclaimed(state: FilteredState, window: Window, views: ViewFilter) -> Set<Entry> {
-  claim lists_the_unclaimed(result, state, window, views)
+pub fn find_unclaimed(state: FilteredState, lookback: Lookback) -> Set<Entry> {
+  claim lists_the_unclaimed(result, state, lookback)
 
   sent = by_inviter(state)
   var ads = state.contacts(), entries = state.saved.entries.all().values()
-  ads.sort_by(ad => expiry(ad, window, views))
+  ads.sort_by(ad => expiry(ad, lookback))
   entries.sort_by(entry => entry.at)
 
   var reached = Reached(), unclaimed = Set<Entry>(), unused = ads.size
   for position, entry in reverse entries {
     invariant has_spread(state, reached, ads, unused)
     invariant every i in unused..ads.size {
-      every j in 0..position { entries[j].at <= expiry(ads[i], window, views) }
+      every j in 0..position { entries[j].at <= expiry(ads[i], lookback) }
     }
 
     invariant every j in position..entries.size {
-      reach.can_be_claimed(state, entries[j], window, views) or unclaimed.has(entries[j])
+      reach.can_be_claimed(state, entries[j], lookback) or unclaimed.has(entries[j])
     }
 
-    invariant every other in unclaimed { not reach.can_be_claimed(state, other, window, views) }
+    invariant every other in unclaimed { not reach.can_be_claimed(state, other, lookback) }
 
-    while unused > 0 and entry.at <= expiry(ads[unused - 1], window, views) {
+    while unused > 0 and entry.at <= expiry(ads[unused - 1], lookback) {
       invariant has_spread(state, reached, ads, unused)
-      invariant every i in unused..ads.size { entry.at <= expiry(ads[i], window, views) }
+      invariant every i in unused..ads.size { entry.at <= expiry(ads[i], lookback) }
 
       unused -= 1
       spread(edit reached, state, sent, ads[unused])
     }
 
-    proof reached_means_claimed(state, reached, ads, unused, entry, window, views)
+    proof reached_means_claimed(state, reached, ads, unused, entry, lookback)
     if not is_reached(reached, entry.token, entry.at) { unclaimed.add(entry) }
   }
 
@@ -55,19 +55,18 @@ pub fn find_unclaimed(state: FilteredState, window: Window, views: ViewFilter) -
 pub spec fn lists_the_unclaimed(
   unclaimed: Set<Entry>,
   state: FilteredState,
-  window: Window,
-  views: ViewFilter,
+  lookback: Lookback,
 ) -> Bool {
   every id: EntryId {
     if state.saved.entries.row(id) is some(entry) {
-      unclaimed.has(entry) == not reach.can_be_claimed(state, entry, window, views)
+      unclaimed.has(entry) == not reach.can_be_claimed(state, entry, lookback)
     }
   }
 }
 
 // The time of the last entry that the ad can count for.
-fn expiry(ad: Contact, window: Window, views: ViewFilter) -> Moment {
-  ad.at + if ad.kind is :view { views.longest_age(window) } else { window }
+fn expiry(ad: Contact, lookback: Lookback) -> Moment {
+  ad.at + if ad.kind is :view { lookback.max_view_age() } else { lookback.window }
 }
 
 fn is_reached(reached: Reached, token: Token, at: Moment) -> Bool {

@@ -66,8 +66,7 @@ spec fn is_included(state: FilteredState, entry: Entry, options: Options) -> Boo
 }
 
 pub spec fn is_unclaimed(state: FilteredState, entry: Entry, options: Options) -> Bool {
-  is_included(state, entry, options)
-    and not reach.can_be_claimed(state, entry, options.window, options.views)
+  is_included(state, entry, options) and not reach.can_be_claimed(state, entry, options.lookback)
 }
 
 pub spec fn is_claimed_by(
@@ -76,8 +75,7 @@ pub spec fn is_claimed_by(
   entry: Entry,
   options: Options,
 ) -> Bool {
-  is_included(state, entry, options)
-    and reach.can_claim(name, state, entry, options.window, options.views)
+  is_included(state, entry, options) and reach.can_claim(name, state, entry, options.lookback)
 }
 
 // Each entry of the period is counted once. Unless its token is left out, it's unclaimed if no
@@ -100,7 +98,7 @@ spec fn Totals.counts(
 // The shares that EXPLAIN shows for the entry. Only claims use this. It's optional so that they can
 // add it up without knowing that every call returns.
 fn explained(state: FilteredState, entry: Entry, rule: Rule, options: Options) -> List<Share>? {
-  options.shares(journeys.assemble(state, entry, options.window, options.views), rule)
+  options.shares(journeys.assemble(state, entry, options.lookback), rule)
 }
 
 spec fn earned_by(
@@ -156,10 +154,10 @@ pub fn add_up(state: FilteredState, options: Options) -> Totals {
     spec done += 1
     if not options.covers(entry) { continue }
     if state.keeps(entry.token) {
-      journey = journeys.assemble(state, entry, options.window, options.views)
+      journey = journeys.assemble(state, entry, options.lookback)
       prove every name: Campaign {
         (journey.is_claimed() and is_in_journey(name, journey))
-          == reach.can_claim(name, state, entry, options.window, options.views)
+          == reach.can_claim(name, state, entry, options.lookback)
       }
 
       totals.add(journey, options)

@@ -1,7 +1,7 @@
 // Finds the entries that no campaign can claim, and says why.
 import ./events { Entry, EntryId, Period, Token }
-import ./journeys { ViewFilter, Window }
 import ./judge { Judge }
+import ./lookback { Lookback, Window }
 import ./queries { is_in_period, Options }
 import ./reach
 import ./state { FilteredState }
@@ -25,7 +25,7 @@ spec fn is_wanted(state: FilteredState, options: Options, id: EntryId) -> Bool {
   state.saved.entries.row(id) is some(entry)
     and is_in_period(entry, options)
     and not state.left_out.has(entry.token)
-    and not reach.can_be_claimed(state, entry, options.window, options.views)
+    and not reach.can_be_claimed(state, entry, options.lookback)
     and (if options.after is some(previous) { previous < id })
 }
 
@@ -41,7 +41,7 @@ pub fn find(state: FilteredState, options: Options, page_size: Int) -> Page {
 
   // Each has the first reason that fits.
   claim every found in result.entries {
-    is_first_to_fit(found.reason, state, found.entry, options.window)
+    is_first_to_fit(found.reason, state, found.entry, options.lookback.window)
   }
 
   // Any that it leaves out are for a later page, which only follows a full one.
@@ -58,8 +58,8 @@ pub fn find(state: FilteredState, options: Options, page_size: Int) -> Page {
 
   var entries = List<Unclaimed>()
   var first_reached = Map<Token, Moment?>()  // so that a bot's history is read only once
-  var judge = Judge(state, options.window, options.views)
-  var plain_judge = Judge(state, options.window, ViewFilter {})
+  var judge = Judge(state, options.lookback)
+  var plain_judge = Judge(state, options.lookback.plain())
   all = state.saved.entries.all()
   for row in if options.after is some(id) { all.after(id) } else { all } {
     invariant every found in entries {
@@ -90,11 +90,11 @@ pub fn find(state: FilteredState, options: Options, page_size: Int) -> Page {
     }
 
     first = first_reached.get_or_insert_by(entry.token, () => state.first_reached(entry.token))
-    is_old_view = options.views.max_age is not none and plain_judge.is_claimed(entry)
+    is_old_view = options.lookback.view_window is not none and plain_judge.is_claimed(entry)
     reason: Reason = if is_old_view {
       :old_view
     } else {
-      reason_for(state, entry, options.window, first)
+      reason_for(state, entry, options.lookback, first)
     }
 
     entries.push(Unclaimed { id: row.key(), entry, reason })
@@ -103,9 +103,9 @@ pub fn find(state: FilteredState, options: Options, page_size: Int) -> Page {
   Page { entries, next_after: none }
 }
 
-spec fn fits(reason: Reason, state: FilteredState, entry: Entry, window: Duration) -> Bool {
+spec fn fits(reason: Reason, state: FilteredState, entry: Entry, window: Window) -> Bool {
   if reason is :old_view {
-    return reach.can_be_claimed(state, entry, window, ViewFilter {})
+    return reach.can_be_claimed(state, entry, Lookback { window })
   }
 
   reason is :no_contact or any at: Moment {
@@ -121,7 +121,7 @@ spec fn is_first_to_fit(
   reason: Reason,
   state: FilteredState,
   entry: Entry,
-  window: Duration,
+  window: Window,
 ) -> Bool {
   fits(reason, state, entry, window) and every other: Reason {
     if fits(other, state, entry, window) { Int(reason) <= Int(other) }
@@ -131,17 +131,17 @@ spec fn is_first_to_fit(
 fn reason_for(
   state: FilteredState,
   entry: Entry,
-  window: Window,
+  lookback: Lookback,
   first_reached: Moment?,
 ) -> Reason {
   proved require state.is_first_reached(entry.token, first_reached)
-  proved require not reach.can_be_claimed(state, entry, window, ViewFilter {})
-  claim is_first_to_fit(result, state, entry, window)
+  proved require not reach.can_be_claimed(state, entry, lookback.plain())
+  claim is_first_to_fit(result, state, entry, lookback.window)
 
-  lookback = Period { first: entry.at - window, last: entry.at }
-  if was_reached(state, entry.token, lookback) { return :word_of_mouth }
+  period = entry.period_before(lookback.window)
+  if was_reached(state, entry.token, period) { return :word_of_mouth }
   first = first_reached else return :no_contact
-  if first < lookback.first { :too_old } else { :too_late }
+  if first < period.first { :too_old } else { :too_late }
 }
 
 fn was_reached(state: FilteredState, token: Token, period: Period) -> Bool {

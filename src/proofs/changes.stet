@@ -8,7 +8,7 @@ proof fn count_dropped(rows: [(EntryId, Entry)], state: FilteredState, options: 
     == rows.count(((_, entry)) => is_unclaimed(state, entry, options.plain()))
       + rows.count(((_, entry)) => is_dropped(state, entry, options))
 
-  claim if options.views.max_age is none {
+  claim if options.lookback.view_window is none {
     rows.count(((_, entry)) => is_dropped(state, entry, options)) == 0
   }
 

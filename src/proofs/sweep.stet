@@ -127,14 +127,12 @@ proof fn reached_means_claimed(
   ads: [Contact],
   first: Int,
   entry: Entry,
-  window: Window,
-  views: ViewFilter,
+  lookback: Lookback,
 ) {
   require has_spread(state, reached, ads, first)
   require every ad: Contact { ads.has(ad) == state.has_contact(ad) }
-  require every i in 0..ads.size { (i >= first) == (entry.at <= expiry(ads[i], window, views)) }
-  claim is_reached(reached, entry.token, entry.at)
-    == reach.can_be_claimed(state, entry, window, views)
+  require every i in 0..ads.size { (i >= first) == (entry.at <= expiry(ads[i], lookback)) }
+  claim is_reached(reached, entry.token, entry.at) == reach.can_be_claimed(state, entry, lookback)
 
   every_chain_is_reached(state, reached, entry)
   if reached.get(entry.token) is some(since) {
