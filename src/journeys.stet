@@ -143,7 +143,7 @@ pub fn assemble(state: FilteredState, entry: Entry, lookback: Lookback) -> Journ
 
   // The search doesn't depend on the contacts that it finds, so dropping views afterward is the
   // same as if they were absent.
-  var (legs, followed, reads) = search(state, entry, lookback.window)
+  var Found { legs, followed, reads } = search(state, entry, lookback.window)
   prove has_click(legs) == reach.has_click_behind(state, entry, lookback.window)
   drop_views(edit legs, entry, lookback)
   prove every leg in legs { is_behind_entry(leg, state, entry, lookback.window) }
@@ -152,25 +152,31 @@ pub fn assemble(state: FilteredState, entry: Entry, lookback: Lookback) -> Journ
   Journey { entry, window: lookback.window, legs, reads }
 }
 
-// Returns the legs, with only contacts for steps, the link that led to each leg but the first, and
-// how many events it read. If several chains of invitations lead to one step, it goes with the
-// chain that reached the entrant last.
-fn search(state: FilteredState, entry: Entry, window: Window) -> (List<Leg>, List<Link>, Int) {
-  claim result.0.size == result.1.size + 1 and are_disjoint(result.0)
-  claim every leg in result.0 { is_in_window(leg, entry, window) and owns_its_contacts(leg) }
-  claim every leg in result.0 { repeats_no_contact(leg) }
-  claim every leg in result.0 { is_behind_entry(leg, state, entry, window) }
-  claim every i in 0..result.1.size { result.1[i].guest_leg <= i }
-  claim every link in result.1 { state.has_invitation(link.invitation) }
+// What a search finds behind an entry.
+data Found {
+  legs: List<Leg>,       // with only contacts for steps
+  followed: List<Link>,  // `followed[i]` led to `legs[i + 1]`
+  reads: Int,            // how many events were read
+}
+
+// If several chains of invitations lead to one step, it goes with the chain that reached the
+// entrant last.
+fn search(state: FilteredState, entry: Entry, window: Window) -> Found {
+  claim result.legs.size == result.followed.size + 1 and are_disjoint(result.legs)
+  claim every leg in result.legs { is_in_window(leg, entry, window) and owns_its_contacts(leg) }
+  claim every leg in result.legs { repeats_no_contact(leg) }
+  claim every leg in result.legs { is_behind_entry(leg, state, entry, window) }
+  claim every i in 0..result.followed.size { result.followed[i].guest_leg <= i }
+  claim every link in result.followed { state.has_invitation(link.invitation) }
   claim every contact: Contact {
-    (any leg in result.0 { leg.has(contact) }) == reach.is_behind(state, entry, window, contact)
+    (any leg in result.legs { leg.has(contact) }) == reach.is_behind(state, entry, window, contact)
   }
 
   period = entry.period_before(window)
   var legs: List<Leg> = [read_leg(state, entry.token, period)]
   var covered_until = Map.of_pairs([(entry.token, entry.at)])
   var waiting = links_into(state, legs[0], 0)  // a stack, with the latest invitation on top
-  var followed = List<Link>()                  // `followed[i]` led to `legs[i + 1]`
+  var followed = List<Link>()
   var links_read = 0
 
   while waiting.pop() is some(link) {
@@ -215,7 +221,7 @@ fn search(state: FilteredState, entry: Entry, window: Window) -> (List<Leg>, Lis
 
   proof search_is_complete(state, entry, window, covered_until)
   reads = links_read + legs.sum(leg => leg.steps.size)
-  (legs, followed, reads)
+  Found { legs, followed, reads }
 }
 
 fn read_leg(state: FilteredState, token: Token, period: Period) -> Leg {
