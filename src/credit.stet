@@ -32,15 +32,16 @@ table unit_for(decimals: Decimals) -> Int {
 
 claim every decimals: Decimals { unit_for(decimals) * Int(10).pow(decimals) == entry_worth }
 
+// What a planner chooses about how an entry is shared, apart from the rule.
+pub data Sharing {
+  half_life: HalfLife = 24h * 7,
+  view_weight: ViewWeight = 100,
+  decimals: Decimals = all_decimals,
+}
+
 pub data Share { contact: Contact, amount: Int }
 
-pub fn divide(
-  journey: Journey,
-  rule: Rule,
-  half_life: HalfLife,
-  view_weight: ViewWeight,
-  decimals: Decimals,
-) -> List<Share> {
+pub fn divide(journey: Journey, rule: Rule, sharing: Sharing) -> List<Share> {
   // The shares add up to exactly one entry's worth, unless no campaign can claim any.
   claim if journey.is_claimed() { total(result) == entry_worth } else { result.is_empty() }
 
@@ -52,7 +53,7 @@ pub fn divide(
   claim result.all_distinct(share => share.contact)
 
   // Each share is a whole number of units.
-  claim every share in result { share.amount % unit_for(decimals) == 0 }
+  claim every share in result { share.amount % unit_for(sharing.decimals) == 0 }
 
   // Under the first rule, no contact came before the one that's paid.
   claim if rule is :first {
@@ -63,8 +64,7 @@ pub fn divide(
   match rule {
     :first => [Share { contact: first_contact(journey), amount: entry_worth }]
     :last => [Share { contact: last_contact(journey), amount: entry_worth }]
-    :recency =>
-      round(divide_by_recency(journey, half_life, view_weight), decimals, journey.entry.token)
+    :recency => round(divide_by_recency(journey, sharing), sharing.decimals, journey.entry.token)
   }
 }
 
@@ -114,11 +114,7 @@ fn last_contact(journey: Journey) -> Contact {
 }
 
 // Each leg divides its pot among its steps, and an invitation's part becomes its source's pot.
-fn divide_by_recency(
-  journey: Journey,
-  half_life: HalfLife,
-  view_weight: ViewWeight,
-) -> List<Share> {
+fn divide_by_recency(journey: Journey, sharing: Sharing) -> List<Share> {
   proved require journey.is_claimed()
   claim total(result) == entry_worth
   claim every share in result { is_earned(share, journey) }
@@ -131,7 +127,7 @@ fn divide_by_recency(
     invariant total(shares) + pots.sum() == entry_worth and can_be_paid(pots, journey, position)
 
     if leg.steps.is_empty() { continue }
-    parts = split_by_recency(pots[position], leg.steps, half_life, view_weight)
+    parts = split_by_recency(pots[position], leg.steps, sharing)
     pots[position] = 0
     for i, step in leg.steps {
       invariant total(shares) + pots.sum() + parts[i..].sum() == entry_worth
@@ -158,19 +154,14 @@ spec fn can_be_paid(pots: [Int], journey: Journey, next: Int) -> Bool {
   }
 }
 
-fn split_by_recency(
-  pot: Int,
-  steps: [Step],
-  half_life: HalfLife,
-  view_weight: ViewWeight,
-) -> List<Int> {
+fn split_by_recency(pot: Int, steps: [Step], sharing: Sharing) -> List<Int> {
   proved require pot >= 0
   claim result.size == steps.size and result.sum() == pot
   claim every part in result { part >= 0 }
 
   newest = steps.map(step => step.at()).max() else panic("there are no steps")
 
-  weights = steps.map(step => weight(step, newest - step.at(), half_life, view_weight))
+  weights = steps.map(step => weight(step, newest - step.at(), sharing))
   decimal.split_by_weights(pot, weights) else panic("the newest step has some weight")
 }
 
@@ -180,7 +171,8 @@ const full_weight = 1 << 40
 // Steps whose weights are equal must get the same number, or rounding would settle their tie. So
 // nothing is divided by 100, and a step that can weigh the same as a later view is weighed as that
 // view would be.
-fn weight(step: Step, age: Duration, half_life: HalfLife, view_weight: ViewWeight) -> Int {
+fn weight(step: Step, age: Duration, sharing: Sharing) -> Int {
+  Sharing { half_life, view_weight, .. } = sharing
   if step.is_view() { return decayed(age, half_life) * view_weight }
   match view_weight {
     25 => decayed(age - half_life * 2, half_life) * 25

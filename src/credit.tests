@@ -11,7 +11,7 @@ fn shares_of(
   decimals: Decimals = 6,
 ) -> List<Text> {
   journey = journey_of(history, Entry { token: "ann", at: day(40) }, Lookback {})
-  divide(journey, rule, half_life, view_weight, decimals)
+  divide(journey, rule, Sharing { half_life, view_weight, decimals })
     .map(share => "{share.contact.campaign} {share.amount}")
     .sorted()
 }

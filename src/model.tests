@@ -1,10 +1,9 @@
 // Compares the rules with a slow, recursive model that's written from README.md's words, in small
 // worlds that are full of ties and circles.
 import random
-import ./credit { Rule, Share }
+import ./credit { Rule, Share, Sharing }
 import ./events { Campaign, Contact, Entry, Event, Invitation, Token }
 import ./lookback { Lookback }
-import ./queries { Options }
 import ./samples { click, day, invite, journey_of, random_game, random_history, state_of, view }
 import ./sweep
 
@@ -87,27 +86,27 @@ pub fn ads_in(steps: [Node]) -> List<Contact> {
 }
 
 // Returns each contact's exact part of `amount`, the last contact first.
-fn spread(steps: [Node], amount: F64, options: Options) -> List<(Contact, F64)> {
+fn spread(steps: [Node], amount: F64, sharing: Sharing) -> List<(Contact, F64)> {
   steps.flat_map(step => {
-    part = amount * fraction_for(step, steps, options)
+    part = amount * fraction_for(step, steps, sharing)
     match step {
       :ad(ad) => List.filled(1, (ad, part))
-      :friend(_, theirs) => spread(theirs, part, options)
+      :friend(_, theirs) => spread(theirs, part, sharing)
     }
   })
 }
 
-fn fraction_for(step: Node, steps: [Node], options: Options) -> F64 {
-  factor_for(step, options) / steps.sum(other => {
-    doublings = F64((time_of(other) - time_of(step)).micros()) / F64(options.half_life.micros())
-    factor_for(other, options) * F64(2.0).pow(doublings)
+fn fraction_for(step: Node, steps: [Node], sharing: Sharing) -> F64 {
+  factor_for(step, sharing) / steps.sum(other => {
+    doublings = F64((time_of(other) - time_of(step)).micros()) / F64(sharing.half_life.micros())
+    factor_for(other, sharing) * F64(2.0).pow(doublings)
   })
 }
 
-fn factor_for(step: Node, options: Options) -> F64 { F64(percent_for(step, options)) / 100.0 }
+fn factor_for(step: Node, sharing: Sharing) -> F64 { F64(percent_for(step, sharing)) / 100.0 }
 
-fn percent_for(step: Node, options: Options) -> Int {
-  if step is :ad(ad) and ad.kind is :view { options.view_weight } else { 100 }
+fn percent_for(step: Node, sharing: Sharing) -> Int {
+  if step is :ad(ad) and ad.kind is :view { sharing.view_weight } else { 100 }
 }
 
 fn time_of(step: Node) -> Moment {
@@ -119,7 +118,8 @@ fn time_of(step: Node) -> Moment {
 
 fn real_shares(history: [Event], rule: Rule) -> List<(Contact, Int)> {
   journey = journey_of(history, entry, week)
-  credit.divide(journey, rule, 24h, 100, 6).map(share => (share.contact, share.amount))
+  credit.divide(journey, rule, Sharing { half_life: 24h })
+    .map(share => (share.contact, share.amount))
 }
 
 // The test of any entry and options, below, checks one person's split at a time. This one bounds
@@ -128,8 +128,8 @@ test "in a crowded history, each share is near its exact value, however long its
   seed: u64,
 ) {
   history = random_history(seed)
-  options = Options { lookback: week, half_life: 24h }
-  exact = spread(steps_of(history, entry, week), 1e6, options)
+  sharing = Sharing { half_life: 24h }
+  exact = spread(steps_of(history, entry, week), 1e6, sharing)
 
   ads = exact.map(((ad, _)) => ad)
   earliest = ads.sorted_by(ad => order_of(:contact(ad))).first_items(1).map(ad => (ad, 1_000_000))
@@ -151,13 +151,13 @@ fn amount_for(step: Node, shares: [Share]) -> Int {
 
 // Each step gets its exact part of the pot, rounded down, or up if its remainder is among the
 // largest.
-fn expect_fair_split(steps: [Node], pot: Int, options: Options, shares: [Share]) {
+fn expect_fair_split(steps: [Node], pot: Int, sharing: Sharing, shares: [Share]) {
   var amounts = List<Int>(), gains = List<F64>()
   for step in steps {
     amount = amount_for(step, shares)
     amounts.push(amount)
-    gains.push(F64(amount) - F64(pot) * fraction_for(step, steps, options))
-    if step is :friend(_, theirs) { expect_fair_split(theirs, amount, options, shares) }
+    gains.push(F64(amount) - F64(pot) * fraction_for(step, steps, sharing))
+    if step is :friend(_, theirs) { expect_fair_split(theirs, amount, sharing, shares) }
   }
 
   expect amounts.sum() == pot
@@ -171,27 +171,27 @@ test "for any entry and options, each rule pays as the model does, and each spli
   seed: u64,
 ) {
   game = random_game(seed)
-  Options { half_life, view_weight, .. } = game.options
+  sharing = Sharing { ..game.options.sharing, decimals: 6 }
   for (_, entered) in game.entries() {
     journey = journey_of(game.history, entered, game.options.lookback)
     steps = steps_of(game.history, entered, game.options.lookback)
     whole = ads_in(steps).map(contact => Share { contact, amount: 1_000_000 })
     by_time = whole.sorted_by(share => order_of(:contact(share.contact)))
-    expect credit.divide(journey, :first, half_life, view_weight, 6) == by_time.first_items(1)
-    expect credit.divide(journey, :last, half_life, view_weight, 6) == whole.first_items(1)
+    expect credit.divide(journey, :first, sharing) == by_time.first_items(1)
+    expect credit.divide(journey, :last, sharing) == whole.first_items(1)
 
-    shares = credit.divide(journey, :recency, half_life, view_weight, 6)
+    shares = credit.divide(journey, :recency, sharing)
     expect shares.size == whole.size
-    if not steps.is_empty() { expect_fair_split(steps, 1_000_000, game.options, shares) }
+    if not steps.is_empty() { expect_fair_split(steps, 1_000_000, sharing, shares) }
   }
 }
 
 // Whether `a` weighs exactly as much as `b`, and is no older. It uses no floats. No view weighs
 // less than a 100th, so nothing makes up for seven half-lives.
-fn weighs_the_same(a: Node, b: Node, options: Options) -> Bool {
+fn weighs_the_same(a: Node, b: Node, sharing: Sharing) -> Bool {
   [0, 1, 2, 3, 4, 5, 6].any(halvings => {
-    time_of(a) - time_of(b) == options.half_life * halvings
-      and percent_for(a, options) * Int(2).pow(halvings) == percent_for(b, options)
+    time_of(a) - time_of(b) == sharing.half_life * halvings
+      and percent_for(a, sharing) * Int(2).pow(halvings) == percent_for(b, sharing)
   })
 }
 
@@ -203,16 +203,16 @@ fn tie_order(step: Node) -> (Int, Moment, Text, Bool) {
   }
 }
 
-fn expect_ties_in_order(steps: [Node], options: Options, shares: [Share]) {
+fn expect_ties_in_order(steps: [Node], sharing: Sharing, shares: [Share]) {
   in_order = steps.sorted_by(tie_order)
   for i, step in in_order {
     for next in in_order[i + 1..] {
-      if weighs_the_same(step, next, options) or weighs_the_same(next, step, options) {
+      if weighs_the_same(step, next, sharing) or weighs_the_same(next, step, sharing) {
         expect 0 <= amount_for(step, shares) - amount_for(next, shares) <= 1
       }
     }
 
-    if step is :friend(_, theirs) { expect_ties_in_order(theirs, options, shares) }
+    if step is :friend(_, theirs) { expect_ties_in_order(theirs, sharing, shares) }
   }
 }
 
@@ -242,9 +242,9 @@ test "of two steps that weigh the same, the first in the order of ties gets a le
   for history in List.filled_by(20, _ => steps_that_may_tie(edit rng)) + [random_history(seed)] {
     journey = journey_of(history, entry, week)
     for view_weight in [any_weight, 25, 50, 100] {
-      options = Options { lookback: week, view_weight, half_life: 24h }
-      shares = options.shares(journey, :recency)
-      expect_ties_in_order(steps_of(history, entry, week), options, shares)
+      sharing = Sharing { view_weight, half_life: 24h }
+      shares = credit.divide(journey, :recency, sharing)
+      expect_ties_in_order(steps_of(history, entry, week), sharing, shares)
     }
   }
 }
@@ -307,10 +307,10 @@ test "rounding agrees with the model, and no parts, or shares of one, could be n
   game = random_game(seed)
   for (_, entered) in game.entries() {
     journey = journey_of(game.history, entered, game.options.lookback)
-    unrounded = Options { ..game.options, decimals: 6 }.shares(journey, :recency)
+    unrounded = credit.divide(journey, :recency, Sharing { ..game.options.sharing, decimals: 6 })
     exact = by_contact(unrounded)
     for decimals in 0..=6 {
-      shares = Options { ..game.options, decimals }.shares(journey, :recency)
+      shares = credit.divide(journey, :recency, Sharing { ..game.options.sharing, decimals })
       expect by_contact(shares) == by_contact(rounded(unrounded, decimals, entered.token))
 
       names = shares.map(share => share.contact.campaign)

@@ -94,10 +94,10 @@ fn parse_options(words: [Str], allowed: [Str]) -> Options {
         if value != "clicks" { fail Rejection.bad_option }
         options.lookback.prefers_clicks = true
       }
-      "half-life" =>
-        options.half_life = HalfLife.of(parse_duration(value)) else fail Rejection.bad_option
-      "view-weight" => options.view_weight = parse_view_weight(value)
-      "decimals" => options.decimals = parse_decimals(value)
+      "half-life" => options.sharing.half_life =
+        HalfLife.of(parse_duration(value)) else fail Rejection.bad_option
+      "view-weight" => options.sharing.view_weight = parse_view_weight(value)
+      "decimals" => options.sharing.decimals = parse_decimals(value)
       "from" => options.from = parse_time(value)
       "before" => options.before = parse_time(value)
       "after" => options.after = parse_id(value)

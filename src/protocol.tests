@@ -1,3 +1,4 @@
+import ./credit { Sharing }
 import ./lookback { Lookback }
 
 expect parse_event("") fails :unknown_command
@@ -84,13 +85,13 @@ expect parse_query(
 expect parse_query("EXPLAIN") fails :bad_arguments
 
 expect parse_query("EXPLAIN e1").options
-  == Options { lookback: Lookback { window: 720h }, half_life: 168h }
+  == Options { lookback: Lookback { window: 720h }, sharing: Sharing { half_life: 168h } }
 
 expect parse_query("EXPLAIN e1 half-life=90m window=2d").options
-  == Options { lookback: Lookback { window: 48h }, half_life: 90m }
+  == Options { lookback: Lookback { window: 48h }, sharing: Sharing { half_life: 90m } }
 
 expect parse_query("EXPLAIN e1 window=0s half-life=3h").options
-  == Options { lookback: Lookback { window: 0s }, half_life: 3h }
+  == Options { lookback: Lookback { window: 0s }, sharing: Sharing { half_life: 3h } }
 
 test "the view window can't be longer than the window, whichever is given first" {
   command = each("COMPARE", "RANK last", "VIEWS last", "UNCLAIMED", "EXPLAIN e1")
@@ -109,14 +110,14 @@ test "the view window can't be longer than the window, whichever is given first"
 test "a view's weight is any percentage from 1 to 100" {
   command = each("COMPARE", "RANK last", "VIEWS last", "EXPLAIN e1")
   for percent in 1..=100 {
-    expect parse_query("{command} view-weight={percent}").options.view_weight == percent
+    expect parse_query("{command} view-weight={percent}").options.sharing.view_weight == percent
   }
 }
 
 test "a share can have from 0 to 6 decimals" {
   command = each("COMPARE", "RANK last", "VIEWS last", "EXPLAIN e1")
   decimals = each(0..=6)
-  expect parse_query("{command} decimals={decimals}").options.decimals == decimals
+  expect parse_query("{command} decimals={decimals}").options.sharing.decimals == decimals
 }
 
 test "a report refuses an option that isn't for it" {

@@ -1,5 +1,5 @@
 // What planners ask.
-import ./credit { all_decimals, Decimals, HalfLife, Rule, Share, ViewWeight }
+import ./credit { Rule, Share, Sharing }
 import ./events { Entry, EntryId, Token }
 import ./journeys { Journey }
 import ./lookback { Lookback }
@@ -10,9 +10,7 @@ pub type Question = explain(EntryId) | rank(Rule) | views(Rule) | compare | uncl
 
 pub data Options {
   lookback: Lookback = Lookback {},
-  half_life: HalfLife = 24h * 7,
-  view_weight: ViewWeight = 100,
-  decimals: Decimals = all_decimals,
+  sharing: Sharing = Sharing {},
   from: Moment? = none,
   before: Moment? = none,
   after: EntryId? = none,       // where the previous page of a list ended
@@ -21,12 +19,12 @@ pub data Options {
 
 // The same options, with no discount on views.
 pub fn Options.plain(self) -> Options {
-  Options { ..self, lookback: @lookback.plain(), view_weight: 100 }
+  Options { ..self, lookback: @lookback.plain(), sharing: Sharing { ..@sharing, view_weight: 100 } }
 }
 
 // Every report gets an entry's shares from here, so that its figures agree with EXPLAIN's.
 pub fn Options.shares(self, journey: Journey, rule: Rule) -> List<Share> {
-  credit.divide(journey, rule, @half_life, @view_weight, @decimals)
+  credit.divide(journey, rule, @sharing)
 }
 
 // Whether a report includes the entry. Periods that meet have no entry in common.

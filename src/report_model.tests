@@ -3,7 +3,7 @@
 // to millionths, which model.tests checks in the same games.
 import random
 import time { Timestamp }
-import ./credit { Rule }
+import ./credit { Rule, Sharing }
 import ./events { Campaign, Contact, ContactKind, Entry, EntryId, Event, Invitation, Token }
 import ./lookback { Lookback }
 import ./model
@@ -17,8 +17,8 @@ data Payment { id: EntryId, ad: Contact, is_invited: Bool, amounts: [Int; 3] }
 
 fn payments_for(game: Game, id: EntryId, entry: Entry) -> List<Payment> {
   journey = journey_of(game.history, entry, game.options.lookback)
-  unrounded = credit.divide(journey, :recency, game.options.half_life, game.options.view_weight, 6)
-  shares = model.rounded(unrounded, game.options.decimals, entry.token)
+  unrounded = credit.divide(journey, :recency, Sharing { ..game.options.sharing, decimals: 6 })
+  shares = model.rounded(unrounded, game.options.sharing.decimals, entry.token)
   ads = model.ads_in(model.steps_of(game.history, entry, game.options.lookback))
   by_time = ads.sorted_by(ad => model.order_of(:contact(ad)))
   ads.map(ad => {
@@ -123,9 +123,10 @@ test "COMPARE agrees with the model" (seed: u64) {
 
 test "VIEWS agrees with the model" (seed: u64, rule: Rule) {
   game = random_game(seed)
-  Options { half_life, decimals, from, before, .. } = game.options
+  Options { from, before, .. } = game.options
   lookback = Lookback { window: game.options.lookback.window }
-  plain = Ledger(Game { ..game, options: Options { lookback, half_life, decimals, from, before } })
+  sharing = Sharing { ..game.options.sharing, view_weight: 100 }
+  plain = Ledger(Game { ..game, options: Options { lookback, sharing, from, before } })
   ledger = Ledger(game)
   dropped = ledger.unclaimed().count(entry => not plain.unclaimed().has(entry))
   var lines: List<Text> = [ledger.total_line(), "dropped entries={dropped}"]

@@ -1,5 +1,6 @@
 // Short ways to write events in tests. Times are in days.
 import random
+import ./credit { Sharing }
 import ./events { Campaign, Contact, Entry, EntryId, Event, Invitation, Token }
 import ./journeys { Journey }
 import ./lookback { Lookback }
@@ -101,18 +102,17 @@ pub fn random_game(seed: u64) -> Game {
   rng.shuffle(edit history)
   (a, b) = (grid.draw(edit rng), grid.draw(edit rng))
   window_ticks = rng.below(11)
-  options = Options {
-    lookback: Lookback {
-      window: tick * window_ticks,
-      view_window: if rng.below(2) == 0 { tick * rng.below(window_ticks + 1) } else { none },
-      prefers_clicks: rng.below(3) == 0,
-    },
-    half_life: pick([1s, tick / 3, tick, tick * 3, tick * 1_000], edit rng),
-    from: if rng.below(3) == 0 { min(a, b) } else { none },
-    before: if rng.below(3) == 0 { max(a, b) } else { none },
-    view_weight: pick([100, 100, 1, 25, 1 + rng.below(100)], edit rng),
-    decimals: pick([6, rng.below(6)], edit rng),
+  lookback = Lookback {
+    window: tick * window_ticks,
+    view_window: if rng.below(2) == 0 { tick * rng.below(window_ticks + 1) } else { none },
+    prefers_clicks: rng.below(3) == 0,
   }
 
-  Game { history, options }
+  half_life = pick([1s, tick / 3, tick, tick * 3, tick * 1_000], edit rng)
+  from = if rng.below(3) == 0 { some(min(a, b)) } else { none }
+  before = if rng.below(3) == 0 { some(max(a, b)) } else { none }
+  view_weight = pick([100, 100, 1, 25, 1 + rng.below(100)], edit rng)
+  decimals = pick([6, rng.below(6)], edit rng)
+  sharing = Sharing { half_life, view_weight, decimals }
+  Game { history, options: Options { lookback, sharing, from, before } }
 }

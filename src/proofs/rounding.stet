@@ -3,17 +3,11 @@ part of credit
 
 // The same contacts have shares, and each share moves by less than a unit. So does each campaign's
 // part, however many shares it has.
-pub proof fn rounding_stays_close(
-  journey: Journey,
-  rule: Rule,
-  half_life: HalfLife,
-  view_weight: ViewWeight,
-  decimals: Decimals,
-) {
-  claim if divide(journey, rule, half_life, view_weight, all_decimals) returns unrounded {
-    if divide(journey, rule, half_life, view_weight, decimals) returns rounded {
-      are_close(rounded, unrounded, unit_for(decimals))
-        and have_close_parts(rounded, unrounded, unit_for(decimals))
+pub proof fn rounding_stays_close(journey: Journey, rule: Rule, sharing: Sharing) {
+  claim if divide(journey, rule, Sharing { ..sharing, decimals: all_decimals }) returns unrounded {
+    if divide(journey, rule, sharing) returns rounded {
+      are_close(rounded, unrounded, unit_for(sharing.decimals))
+        and have_close_parts(rounded, unrounded, unit_for(sharing.decimals))
         and (rule is :recency or rounded == unrounded)
     }
   }
