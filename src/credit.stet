@@ -1,12 +1,9 @@
 // Divides one entry's worth among the contacts in its journey, under each rule.
-part proofs/rounding
-
 import decimal
-import ./events { Campaign, Contact, Token }
+import ./events { Contact }
 import ./journeys { Journey, Step }
-
-// Credit is counted in millionths of an entry.
-pub const entry_worth = 1_000_000
+import ./rounding { all_decimals, are_close, Decimals, have_close_parts, round, unit_for }
+import ./shares { entry_worth, Share, total }
 
 pub type Rule = first | last | recency
 
@@ -16,30 +13,12 @@ pub type HalfLife = Duration where it > 0s
 // Under the recency rule, a view has this percentage of the weight that another step would.
 pub type ViewWeight = Int where 1 <= it <= 100
 
-// How many decimal places of an entry a share has. With all of them, it isn't rounded.
-pub const all_decimals = 6
-pub type Decimals = Int where 0 <= it <= all_decimals
-
-table unit_for(decimals: Decimals) -> Int {
-  0 => 1_000_000
-  1 => 100_000
-  2 => 10_000
-  3 => 1_000
-  4 => 100
-  5 => 10
-  6 => 1
-}
-
-claim every decimals: Decimals { unit_for(decimals) * Int(10).pow(decimals) == entry_worth }
-
 // What a planner chooses about how an entry is shared, apart from the rule.
 pub data Sharing {
   half_life: HalfLife = 24h * 7,
   view_weight: ViewWeight = 100,
   decimals: Decimals = all_decimals,
 }
-
-pub data Share { contact: Contact, amount: Int }
 
 pub fn divide(journey: Journey, rule: Rule, sharing: Sharing) -> List<Share> {
   // The shares add up to exactly one entry's worth, unless no campaign can claim any.
@@ -68,11 +47,16 @@ pub fn divide(journey: Journey, rule: Rule, sharing: Sharing) -> List<Share> {
   }
 }
 
-pub spec fn total(shares: [Share]) -> Int { shares.sum(share => share.amount) }
-
-// A campaign's part of an entry.
-pub spec fn owed_to(name: Campaign, shares: [Share]) -> Int {
-  shares.sum(share => if share.contact.campaign == name { share.amount } else { 0 })
+// The same contacts have shares, and each share moves by less than a unit. So does each campaign's
+// part, however many shares it has.
+pub proof fn rounding_stays_close(journey: Journey, rule: Rule, sharing: Sharing) {
+  claim if divide(journey, rule, Sharing { ..sharing, decimals: all_decimals }) returns unrounded {
+    if divide(journey, rule, sharing) returns rounded {
+      are_close(rounded, unrounded, unit_for(sharing.decimals))
+        and have_close_parts(rounded, unrounded, unit_for(sharing.decimals))
+        and (rule is :recency or rounded == unrounded)
+    }
+  }
 }
 
 spec fn is_in_time(contact: Contact, journey: Journey) -> Bool {
@@ -187,154 +171,4 @@ fn decayed(age: Duration, half_life: HalfLife) -> Int {
   halvings = age.float_seconds() / half_life.float_seconds()
   (F64(full_weight) * F64(0.5).pow(halvings)).round().to_int(0, full_weight * 4)
     else panic("no age is more than two half-lives below 0")
-}
-
-// Rounds the campaigns' parts, and then each campaign's shares to fit its part. Rounding all the
-// shares together, or leg by leg, would let a campaign's errors add up.
-fn round(take shares: List<Share>, decimals: Decimals, entrant: Token) -> List<Share> {
-  proved require total(shares) == entry_worth and shares.all_distinct(share => share.contact)
-  proved require every share in shares { share.amount >= 0 }
-  claim total(result) == entry_worth and result.all_distinct(share => share.contact)
-  claim every share in result { share.amount >= 0 and share.amount % unit_for(decimals) == 0 }
-  claim are_close(result, old shares, unit_for(decimals))
-  claim have_close_parts(result, old shares, unit_for(decimals))
-
-  if decimals == all_decimals { return shares }
-
-  // If remainders tie, the share or the campaign that comes first gets the unit.
-  shares.sort_by(share => (share.contact.token != entrant, Step.contact(share.contact).order()))
-  proof permutation_has_same_items(shares, old shares)
-  prove every name: Campaign { owed_to(name, shares) == owed_to(name, old shares) }
-  spec unrounded = shares
-  campaigns = by_campaign(shares)
-  parts = round_parts(campaigns.map(((_, own)) => own.sum(share => share.amount)), decimals)
-  spec groups = campaigns
-  spec unit = unit_for(decimals)
-  var rounded = List<Share>()
-  for i, (campaign, own) in take campaigns {
-    invariant total(rounded) == parts[..i].sum()
-    invariant rounded.all_distinct(share => share.contact)
-    invariant every share in rounded { share.amount >= 0 and share.amount % unit == 0 }
-    invariant every a in rounded {
-      any b in unrounded { is_close(a, b, unit) }
-    }
-
-    invariant every j in 0..i {
-      every b in groups[j].1 {
-        any a in rounded { is_close(a, b, unit) }
-      }
-    }
-
-    invariant every share in rounded {
-      any j in 0..i { groups[j].0 == share.contact.campaign }
-    }
-
-    invariant every j in 0..i { owed_to(groups[j].0, rounded) == parts[j] }
-
-    fitted = round_to_part(own, parts[i], decimals)
-    prove every share in fitted { share.contact.campaign == campaign }
-    prove every name: Campaign {
-      owed_to(name, fitted) == if name == campaign { parts[i] } else { 0 }
-    }
-
-    prove owed_to(campaign, rounded) == 0
-    rounded.append(fitted)
-  }
-
-  prove every name: Campaign {
-    (any group in groups { group.0 == name })
-      or (owed_to(name, rounded) == 0 and owed_to(name, unrounded) == 0)
-  }
-
-  prove are_close(rounded, unrounded, unit)
-  prove have_close_parts(rounded, unrounded, unit)
-  rounded
-}
-
-// The campaigns come in the order of their first shares. `group_by` would copy every share.
-fn by_campaign(take shares: List<Share>) -> List<(Campaign, List<Share>)> {
-  proved require shares.all_distinct(share => share.contact)
-  claim result.all_distinct(group => group.0)
-  claim result.sum(group => total(group.1)) == total(old shares)
-  claim every share in old shares {
-    any group in result { group.1.has(share) }
-  }
-
-  claim every group in result { is_from(old shares, group.0, group.1) }
-
-  var groups = Map<Campaign, List<Share>>()
-  for done, share in take shares {
-    invariant groups.values().sum(own => total(own)) == total((old shares)[..done])
-    invariant every i in 0..done {
-      groups.get((old shares)[i].contact.campaign) is some(own) and own.has((old shares)[i])
-    }
-
-    invariant every name, own in groups { is_from((old shares)[..done], name, own) }
-
-    prove groups.has(share.contact.campaign)
-      or owed_to(share.contact.campaign, (old shares)[..done]) == 0
-    groups.get_or_insert(share.contact.campaign, []).push(share)
-  }
-
-  groups.into_list()
-}
-
-// Rounds each part down, and gives the units that are left to the largest remainders. Rounding each
-// to its nearest unit would change the total.
-fn round_parts(amounts: [Int], decimals: Decimals) -> List<Int> {
-  proved require amounts.sum() == entry_worth
-  claim result.size == amounts.size and result.sum() == entry_worth
-  claim every i, amount in result {
-    amount >= 0
-      and amount % unit_for(decimals) == 0
-      and -unit_for(decimals) < amount - amounts[i] < unit_for(decimals)
-  }
-
-  unit = unit_for(decimals)
-  counts = decimal.split_by_weights(entry_worth / unit, amounts) else panic("no part is negative")
-  proof sum_scaled(counts, unit, count => count, count => count * unit)
-  counts.map(count => count * unit)
-}
-
-// Does the same for one campaign's shares. `split_by_weights` would first scale them to the rounded
-// part, which could move one by more than a unit.
-fn round_to_part(take shares: List<Share>, part: Int, decimals: Decimals) -> List<Share> {
-  proved require part % unit_for(decimals) == 0
-  proved require -unit_for(decimals) < part - total(shares) < unit_for(decimals)
-  proved require every share in shares { share.amount >= 0 }
-  proved require shares.all_distinct(share => share.contact)
-  claim total(result) == part and result.all_distinct(share => share.contact)
-  claim every share in result { share.amount >= 0 and share.amount % unit_for(decimals) == 0 }
-  claim are_close(result, old shares, unit_for(decimals))
-
-  unit = unit_for(decimals)
-  shares.sort_by(share => -(share.amount % unit))
-  spec unrounded = shares
-  proof split_total(shares, unit)
-  var left = part - shares.sum(share => share.amount - share.amount % unit)
-  for i, edit share in shares {
-    invariant shares.size == unrounded.size
-    invariant every j in i..shares.size { shares[j] == unrounded[j] }
-    invariant every j in 0..i {
-      is_close(shares[j], unrounded[j], unit)
-        and shares[j].amount >= 0
-        and shares[j].amount % unit == 0
-    }
-
-    // The remainders that are to come can account for what's left, so a share with none isn't
-    // raised.
-    invariant left % unit == 0 and 0 <= left < unit + remainders(unrounded[i..], unit)
-    invariant total(shares) + left == part + remainders(unrounded[i..], unit)
-
-    proof largest_remainder_is_first(unrounded[i..], unit)
-    share.amount -= share.amount % unit
-    if left > 0 {
-      share.amount += unit
-      left -= unit
-    }
-  }
-
-  prove are_close(shares, unrounded, unit)
-  proof permutation_has_same_items(unrounded, old shares)
-  shares
 }

@@ -1,10 +1,11 @@
 // Works out what discounting views does to each campaign's credit.
 part proofs/changes
 
-import ./credit { entry_worth, Rule }
+import ./credit { Rule }
 import ./events { Campaign, Contact, Entry, EntryId }
 import ./queries { Options }
 import ./reach
+import ./shares { entry_worth }
 import ./state { FilteredState }
 import ./totals {
   add_up, claims_of, credit_in, credit_of, Earnings, is_claimed_by, is_unclaimed, Totals,

@@ -1,10 +1,11 @@
 // Compares the rules with a slow, recursive model that's written from README.md's words, in small
 // worlds that are full of ties and circles.
 import random
-import ./credit { Rule, Share, Sharing }
+import ./credit { Rule, Sharing }
 import ./events { Campaign, Contact, Entry, Event, Invitation, Token }
 import ./lookback { Lookback }
 import ./samples { click, day, invite, journey_of, random_game, random_history, state_of, view }
+import ./shares { Share }
 import ./sweep
 
 // Events fall on days 0 to 9, so some are too old for this entry and some too late.

@@ -1,11 +1,12 @@
 // Parses the lines that clients send.
 import time
 import ./access { Role }
-import ./credit { Decimals, HalfLife, Rule, ViewWeight }
+import ./credit { HalfLife, Rule, ViewWeight }
 import ./events { Campaign, Contact, ContactKind, Entry, EntryId, Event, Invitation, Token }
 import ./lookback { Window }
 import ./queries { Options, Query, Question }
 import ./rejection { Rejection }
+import ./rounding { Decimals }
 
 // Returns the role that a client asks for, and its key.
 pub fn parse_sign_in(line: [u8]) -> (Role, Text)? {

@@ -1,8 +1,9 @@
 // What planners ask.
-import ./credit { Rule, Share, Sharing }
+import ./credit { Rule, Sharing }
 import ./events { Entry, EntryId, Token }
 import ./journeys { Journey }
 import ./lookback { Lookback }
+import ./shares { Share }
 
 pub data Query { question: Question, options: Options }
 

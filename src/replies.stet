@@ -7,6 +7,7 @@ import ./events { Entry, EntryId }
 import ./journeys
 import ./queries { Options, Query }
 import ./rejection { Rejection }
+import ./shares { entry_worth }
 import ./state { FilteredState, State }
 import ./totals { add_up, Totals }
 import ./unclaimed { Page }
@@ -46,7 +47,7 @@ fn explanation(state: FilteredState, id: EntryId, options: Options) -> List<Text
     }
   })
 
-  unclaimed = if journey.is_claimed() { 0 } else { credit.entry_worth }
+  unclaimed = if journey.is_claimed() { 0 } else { entry_worth }
   lines.push("{entry_line(id, entry)} unclaimed={unclaimed}")
   lines
 }

@@ -1,9 +1,10 @@
 // Adds up the credit of many entries, by campaign and by rule.
-import ./credit { entry_worth, owed_to, Rule, Share }
+import ./credit { Rule }
 import ./events { Campaign, Contact, Entry, EntryId, Token }
 import ./journeys { Journey }
 import ./queries { is_in_period, Options }
 import ./reach
+import ./shares { entry_worth, owed_to, Share, total }
 import ./state { FilteredState }
 
 // What one campaign earned. The arrays have an amount for each rule.
@@ -261,7 +262,7 @@ fn add_claims(edit campaigns: Map<Campaign, Earnings>, claimants: Set<Campaign>)
 fn pay(edit campaigns: Map<Campaign, Earnings>, rule: Rule, shares: [Share], entrant: Token) {
   claim every other: Rule {
     credit_in(campaigns, other)
-      == credit_in(old campaigns, other) + (if other == rule { credit.total(shares) } else { 0 })
+      == credit_in(old campaigns, other) + (if other == rule { total(shares) } else { 0 })
   }
 
   // Each share goes to its contact's campaign.
@@ -278,8 +279,7 @@ fn pay(edit campaigns: Map<Campaign, Earnings>, rule: Rule, shares: [Share], ent
   for done, share in shares {
     invariant every other: Rule {
       credit_in(campaigns, other)
-        == credit_in(old campaigns, other)
-          + (if other == rule { credit.total(shares[..done]) } else { 0 })
+        == credit_in(old campaigns, other) + (if other == rule { total(shares[..done]) } else { 0 })
     }
 
     invariant every name: Campaign {

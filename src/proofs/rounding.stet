@@ -1,36 +1,5 @@
-// How an entry's rounded shares compare with those that it has without `decimals`.
-part of credit
-
-// The same contacts have shares, and each share moves by less than a unit. So does each campaign's
-// part, however many shares it has.
-pub proof fn rounding_stays_close(journey: Journey, rule: Rule, sharing: Sharing) {
-  claim if divide(journey, rule, Sharing { ..sharing, decimals: all_decimals }) returns unrounded {
-    if divide(journey, rule, sharing) returns rounded {
-      are_close(rounded, unrounded, unit_for(sharing.decimals))
-        and have_close_parts(rounded, unrounded, unit_for(sharing.decimals))
-        and (rule is :recency or rounded == unrounded)
-    }
-  }
-}
-
-spec fn are_close(rounded: [Share], unrounded: [Share], unit: Int) -> Bool {
-  (every a in rounded {
-    any b in unrounded { is_close(a, b, unit) }
-  })
-    and every b in unrounded {
-      any a in rounded { is_close(a, b, unit) }
-    }
-}
-
-spec fn is_close(a: Share, b: Share, unit: Int) -> Bool {
-  a.contact == b.contact and -unit < a.amount - b.amount < unit
-}
-
-spec fn have_close_parts(rounded: [Share], unrounded: [Share], unit: Int) -> Bool {
-  every name: Campaign {
-    -unit < owed_to(name, rounded) - owed_to(name, unrounded) < unit
-  }
-}
+// Why rounding keeps an entry's total, and moves no share or part by a whole unit.
+part of rounding
 
 // Whether `own` holds that campaign's part of the shares, and nothing else.
 spec fn is_from(shares: [Share], name: Campaign, own: [Share]) -> Bool {
