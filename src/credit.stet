@@ -97,7 +97,7 @@ fn last_contact(journey: Journey) -> Contact {
   }
 }
 
-// Each leg divides its pot among its steps, and an invitation's part becomes its source's pot.
+// Each leg divides its pot among its steps, and an invitation's amount becomes its source's pot.
 fn divide_by_recency(journey: Journey, sharing: Sharing) -> List<Share> {
   proved require journey.is_claimed()
   claim total(result) == entry_worth
@@ -111,10 +111,10 @@ fn divide_by_recency(journey: Journey, sharing: Sharing) -> List<Share> {
     invariant total(shares) + pots.sum() == entry_worth and can_be_paid(pots, journey, position)
 
     if leg.steps.is_empty() { continue }
-    parts = split_by_recency(pots[position], leg.steps, sharing)
+    amounts = split_by_recency(pots[position], leg.steps, sharing)
     pots[position] = 0
     for i, step in leg.steps {
-      invariant total(shares) + pots.sum() + parts[i..].sum() == entry_worth
+      invariant total(shares) + pots.sum() + amounts[i..].sum() == entry_worth
       invariant shares.all_distinct(share => share.contact)
       invariant every share in shares {
         (any done in 0..position { journey.legs[done].has(share.contact) })
@@ -122,8 +122,8 @@ fn divide_by_recency(journey: Journey, sharing: Sharing) -> List<Share> {
       }
 
       match step {
-        :contact(contact) => shares.push(Share { contact, amount: parts[i] })
-        :invitation(_, source) => pots[source] += parts[i]
+        :contact(contact) => shares.push(Share { contact, amount: amounts[i] })
+        :invitation(_, source) => pots[source] += amounts[i]
       }
     }
   }
@@ -141,7 +141,7 @@ spec fn can_be_paid(pots: [Int], journey: Journey, next: Int) -> Bool {
 fn split_by_recency(pot: Int, steps: [Step], sharing: Sharing) -> List<Int> {
   proved require pot >= 0
   claim result.size == steps.size and result.sum() == pot
-  claim every part in result { part >= 0 }
+  claim every amount in result { amount >= 0 }
 
   newest = steps.map(step => step.at()).max() else panic("there are no steps")
 
@@ -149,12 +149,14 @@ fn split_by_recency(pot: Int, steps: [Step], sharing: Sharing) -> List<Int> {
   decimal.split_by_weights(pot, weights) else panic("the newest step has some weight")
 }
 
-// This is so much more than an entry's worth that rounding a weight doesn't skew a share.
-const full_weight = 1 << 40
+// What each percent of a step weighs if its age is 0. This is so much more than an entry's worth
+// that rounding a weight doesn't skew a share.
+const weight_per_percent = 1 << 40
 
 // Steps whose weights are equal must get the same number, or rounding would settle their tie. So
 // nothing is divided by 100, and a step that can weigh the same as a later view is weighed as that
-// view would be.
+// view would be. Only 25 and 50 need that, since they're two halvings and one from 100. Any other
+// percentage below 100 is an irrational number of halvings, which no gap in microseconds can match.
 fn weight(step: Step, age: Duration, sharing: Sharing) -> Int {
   Sharing { half_life, view_weight, .. } = sharing
   if step.is_view() { return decayed(age, half_life) * view_weight }
@@ -169,6 +171,6 @@ fn weight(step: Step, age: Duration, sharing: Sharing) -> Int {
 // but the weights can't all round to 0.
 fn decayed(age: Duration, half_life: HalfLife) -> Int {
   halvings = age.float_seconds() / half_life.float_seconds()
-  (F64(full_weight) * F64(0.5).pow(halvings)).round().to_int(0, full_weight * 4)
+  (F64(weight_per_percent) * F64(0.5).pow(halvings)).round().to_int(0, weight_per_percent * 4)
     else panic("no age is more than two half-lives below 0")
 }

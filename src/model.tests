@@ -86,13 +86,13 @@ pub fn ads_in(steps: [Node]) -> List<Contact> {
   events_in(steps).filter_map(event => if event is :contact(ad) { ad } else { none })
 }
 
-// Returns each contact's exact part of `amount`, the last contact first.
+// Returns each contact's exact portion of `amount`, the last contact first.
 fn spread(steps: [Node], amount: F64, sharing: Sharing) -> List<(Contact, F64)> {
   steps.flat_map(step => {
-    part = amount * fraction_for(step, steps, sharing)
+    portion = amount * fraction_for(step, steps, sharing)
     match step {
-      :ad(ad) => List.filled(1, (ad, part))
-      :friend(_, theirs) => spread(theirs, part, sharing)
+      :ad(ad) => List.filled(1, (ad, portion))
+      :friend(_, theirs) => spread(theirs, portion, sharing)
     }
   })
 }
@@ -139,9 +139,9 @@ test "in a crowded history, each share is near its exact value, however long its
 
   shares = real_shares(history, :recency)
   expect shares.size == exact.size
-  for (ad, part) in exact {
+  for (ad, portion) in exact {
     // Each of the five people on a chain can round by less than a unit.
-    expect shares.any(((contact, amount)) => contact == ad and (F64(amount) - part).abs() < 5.0)
+    expect shares.any(((contact, amount)) => contact == ad and (F64(amount) - portion).abs() < 5.0)
   }
 }
 
@@ -150,7 +150,7 @@ fn amount_for(step: Node, shares: [Share]) -> Int {
   shares.filter(share => ads.has(share.contact)).sum(share => share.amount)
 }
 
-// Each step gets its exact part of the pot, rounded down, or up if its remainder is among the
+// Each step gets its exact portion of the pot, rounded down, or up if its remainder is among the
 // largest.
 fn expect_fair_split(steps: [Node], pot: Int, sharing: Sharing, shares: [Share]) {
   var amounts = List<Int>(), gains = List<F64>()

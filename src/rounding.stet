@@ -42,6 +42,9 @@ pub spec fn have_close_parts(rounded: [Share], unrounded: [Share], unit: Int) ->
   }
 }
 
+// A campaign, and its contacts' shares.
+type Group = (Campaign, List<Share>)
+
 // Rounds the campaigns' parts, and then each campaign's shares to fit its part. Rounding all the
 // shares together, or leg by leg, would let a campaign's errors add up.
 pub fn round(take shares: List<Share>, decimals: Decimals, entrant: Token) -> List<Share> {
@@ -56,56 +59,15 @@ pub fn round(take shares: List<Share>, decimals: Decimals, entrant: Token) -> Li
 
   // If remainders tie, the share or the campaign that comes first gets the unit.
   shares.sort_by(share => (share.contact.token != entrant, Step.contact(share.contact).order()))
-  proof permutation_has_same_items(shares, old shares)
-  prove every name: Campaign { owed_to(name, shares) == owed_to(name, old shares) }
-  spec unrounded = shares
-  campaigns = by_campaign(shares)
-  parts = round_parts(campaigns.map(((_, own)) => own.sum(share => share.amount)), decimals)
-  spec groups = campaigns
-  spec unit = unit_for(decimals)
-  var rounded = List<Share>()
-  for i, (campaign, own) in take campaigns {
-    invariant total(rounded) == parts[..i].sum()
-    invariant rounded.all_distinct(share => share.contact)
-    invariant every share in rounded { share.amount >= 0 and share.amount % unit == 0 }
-    invariant every a in rounded {
-      any b in unrounded { is_close(a, b, unit) }
-    }
+  proof order_changes_no_part(shares, old shares)
 
-    invariant every j in 0..i {
-      every b in groups[j].1 {
-        any a in rounded { is_close(a, b, unit) }
-      }
-    }
-
-    invariant every share in rounded {
-      any j in 0..i { groups[j].0 == share.contact.campaign }
-    }
-
-    invariant every j in 0..i { owed_to(groups[j].0, rounded) == parts[j] }
-
-    fitted = round_to_part(own, parts[i], decimals)
-    prove every share in fitted { share.contact.campaign == campaign }
-    prove every name: Campaign {
-      owed_to(name, fitted) == if name == campaign { parts[i] } else { 0 }
-    }
-
-    prove owed_to(campaign, rounded) == 0
-    rounded.append(fitted)
-  }
-
-  prove every name: Campaign {
-    (any group in groups { group.0 == name })
-      or (owed_to(name, rounded) == 0 and owed_to(name, unrounded) == 0)
-  }
-
-  prove are_close(rounded, unrounded, unit)
-  prove have_close_parts(rounded, unrounded, unit)
-  rounded
+  groups = by_campaign(shares)
+  parts = round_parts(groups.map(((_, own)) => own.sum(share => share.amount)), decimals)
+  round_to_parts(groups, parts, decimals)
 }
 
 // The campaigns come in the order of their first shares. `group_by` would copy every share.
-fn by_campaign(take shares: List<Share>) -> List<(Campaign, List<Share>)> {
+fn by_campaign(take shares: List<Share>) -> List<Group> {
   proved require shares.all_distinct(share => share.contact)
   claim result.all_distinct(group => group.0)
   claim result.sum(group => total(group.1)) == total(old shares)
@@ -113,7 +75,10 @@ fn by_campaign(take shares: List<Share>) -> List<(Campaign, List<Share>)> {
     any group in result { group.1.has(share) }
   }
 
-  claim every group in result { is_from(old shares, group.0, group.1) }
+  claim every group in result { makes_up_part(old shares, group.0, group.1) }
+  claim every name: Campaign {
+    (any group in result { group.0 == name }) or owed_to(name, old shares) == 0
+  }
 
   var groups = Map<Campaign, List<Share>>()
   for done, share in take shares {
@@ -122,7 +87,7 @@ fn by_campaign(take shares: List<Share>) -> List<(Campaign, List<Share>)> {
       groups.get((old shares)[i].contact.campaign) is some(own) and own.has((old shares)[i])
     }
 
-    invariant every name, own in groups { is_from((old shares)[..done], name, own) }
+    invariant every name, own in groups { makes_up_part((old shares)[..done], name, own) }
 
     prove groups.has(share.contact.campaign)
       or owed_to(share.contact.campaign, (old shares)[..done]) == 0
@@ -149,8 +114,24 @@ fn round_parts(amounts: [Int], decimals: Decimals) -> List<Int> {
   counts.map(count => count * unit)
 }
 
-// Does the same for one campaign's shares. `split_by_weights` would first scale them to the rounded
-// part, which could move one by more than a unit.
+fn round_to_parts(take groups: List<Group>, parts: [Int], decimals: Decimals) -> List<Share> {
+  proved require can_be_fitted(groups, parts, unit_for(decimals))
+  claim are_fitted(result, old groups, parts, unit_for(decimals))
+
+  var rounded = List<Share>()
+  for i, (_, own) in take groups {
+    invariant are_fitted(rounded, (old groups)[..i], parts[..i], unit_for(decimals))
+
+    fitted = round_to_part(own, parts[i], decimals)
+    proof fit_next_group(rounded, fitted, old groups, parts, i, unit_for(decimals))
+    rounded.append(fitted)
+  }
+
+  rounded
+}
+
+// Rounds one campaign's shares in the same way as the parts. `split_by_weights` would first scale
+// them to the rounded part, which could move one by more than a unit.
 fn round_to_part(take shares: List<Share>, part: Int, decimals: Decimals) -> List<Share> {
   proved require part % unit_for(decimals) == 0
   proved require -unit_for(decimals) < part - total(shares) < unit_for(decimals)
