@@ -119,10 +119,8 @@ pub fn FilteredState.contacts(self) -> List<Contact> {
       }
     }
 
-    (token, at, campaign, kind) = row.key()
-    if @keeps(token) {
-      found.push(Contact { token, kind: kind_named(kind), campaign, at })
-    }
+    contact = contact_from(row.key())
+    if @keeps(contact.token) { found.push(contact) }
   }
 
   found
@@ -139,8 +137,8 @@ pub fn FilteredState.invitations(self) -> List<Invitation> {
       }
     }
 
-    (guest, at, inviter) = row.key()
-    if @keeps(guest) and @keeps(inviter) { found.push(Invitation { inviter, guest, at }) }
+    invitation = invitation_from(row.key())
+    if @keeps(invitation.guest) and @keeps(invitation.inviter) { found.push(invitation) }
   }
 
   found

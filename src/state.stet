@@ -9,9 +9,12 @@ import ./rejection { Rejection }
 
 // The key of a contact or an invitation is the whole event, so a repeat lands on the same row. It
 // begins with the person who was reached and the time, so a lookback window is one range of keys.
+type ContactKey = (Token, Moment, Campaign, Text)  // It ends with the name of the contact's kind.
+type InvitationKey = (Token, Moment, Token)        // It ends with the inviter.
+
 pub type State {
-  contacts: store.Table<(Token, Moment, Campaign, Text), ContactKind> = store.Table(),
-  invitations: store.Table<(Token, Moment, Token), ()> = store.Table(),
+  contacts: store.Table<ContactKey, ContactKind> = store.Table(),
+  invitations: store.Table<InvitationKey, ()> = store.Table(),
   pub readonly entries: store.Table<EntryId, Entry> = store.Table(),
 }
 
@@ -91,6 +94,22 @@ pub fn State.add(edit self, event: Event) {
 
 // ## Lookups
 
+fn contact_from(key: ContactKey) -> Contact {
+  (token, at, campaign, kind) = key
+  Contact { token, kind: kind_named(kind), campaign, at }
+}
+
+fn kind_named(name: Str) -> ContactKind {
+  claim result.name == name
+
+  ContactKind.from_name(name) else panic("a contact's key ends with its kind")
+}
+
+fn invitation_from(key: InvitationKey) -> Invitation {
+  (guest, at, inviter) = key
+  Invitation { inviter, guest, at }
+}
+
 pub fn State.event_count(self) -> Int { @contacts.size() + @invitations.size() + @entries.size() }
 
 // Visits a token once for each saved event that names it.
@@ -126,7 +145,7 @@ fn State.contacts_of(self, token: Token, period: Period) -> List<Contact> {
   proof contacts_go_by_time(token, period.last)
   keys = @contacts.all().from((token, period.first)).through((token, period.last)).keys()
   if keys.any(key => key.0 != token) { panic("a walk left its range") }
-  keys.map(((_, at, campaign, kind)) => Contact { token, kind: kind_named(kind), campaign, at })
+  keys.map(contact_from)
 }
 
 // One of that person's contacts in the period. It reads no others.
@@ -134,18 +153,11 @@ fn State.any_contact_of(self, token: Token, period: Period) -> Contact? {
   claim if result is some(ad) { @has_contact(ad) and ad.token == token and period.has(ad.at) }
 
   for row in @contacts.all().from((token, period.first)) {
-    (owner, at, campaign, kind) = row.key()
-    if owner != token or not period.has(at) { break }
-    return Contact { token, kind: kind_named(kind), campaign, at }
+    ad = contact_from(row.key())
+    return if ad.token == token and period.has(ad.at) { ad } else { none }
   }
 
   none
-}
-
-fn kind_named(name: Str) -> ContactKind {
-  claim result.name == name
-
-  ContactKind.from_name(name) else panic("a contact's key ends with its kind")
 }
 
 // They come in order of time, and then of inviter.
@@ -164,7 +176,7 @@ fn State.invitations_to(self, guest: Token, period: Period) -> List<Invitation> 
   proof invitations_go_by_time(guest, period.last)
   keys = @invitations.all().from((guest, period.first)).through((guest, period.last)).keys()
   if keys.any(key => key.0 != guest) { panic("a walk left its range") }
-  keys.map(((_, at, inviter)) => Invitation { inviter, guest, at })
+  keys.map(invitation_from)
 }
 
 fn State.first_contact_of(self, token: Token) -> Contact? {
@@ -173,11 +185,7 @@ fn State.first_contact_of(self, token: Token) -> Contact? {
     if @has_contact(ad) and ad.token == token { result is some(first) and first.at <= ad.at }
   }
 
-  for row in @contacts.all().under(token) {
-    (_, at, campaign, kind) = row.key()
-    return Contact { token, kind: kind_named(kind), campaign, at }
-  }
-
+  for row in @contacts.all().under(token) { return contact_from(row.key()) }
   none
 }
 
@@ -199,8 +207,8 @@ fn State.first_invitation_to(self, guest: Token, left_out: Set<Token>) -> Invita
       }
     }
 
-    (_, at, inviter) = row.key()
-    if inviter != guest and not left_out.has(inviter) { return Invitation { inviter, guest, at } }
+    found = invitation_from(row.key())
+    if found.inviter != guest and not left_out.has(found.inviter) { return found }
   }
 
   none

@@ -1,9 +1,6 @@
 // One person's keys are in order of time.
 part of state
 
-type ContactKey = (Token, Moment, Campaign, Text)
-type InvitationKey = (Token, Moment, Token)
-
 fn contact_bound(token: Token, at: Moment) -> store.Prefix<ContactKey> { (token, at) }
 fn invitation_bound(token: Token, at: Moment) -> store.Prefix<InvitationKey> { (token, at) }
 
