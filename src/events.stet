@@ -37,3 +37,20 @@ pub fn Period.has(self, moment: Moment) -> Bool { @first <= moment <= @last }
 pub fn Entry.period_before(self, length: Duration) -> Period {
   Period { first: @at - length, last: @at }
 }
+
+pub spec fn is_in_order<T: Exact>(items: [T], time_of: fn(T) -> Moment) -> Bool {
+  every j in 0..items.size {
+    every i in 0..j { time_of(items[i]) <= time_of(items[j]) }
+  }
+}
+
+// Cuts out the items that are in the period, without reading the rest.
+pub fn Period.cut_from<T: Equal>(self, items: [T], time_of: pure fn(T) -> Moment) -> [T] {
+  proved require is_in_order(items, time_of)
+  claim every item: T {
+    result.has(item) == (items.has(item) and @has(time_of(item)))
+  }
+
+  later = items[items.partition_point(item => time_of(item) < @first)..]
+  later[..later.partition_point(item => time_of(item) <= @last)]
+}

@@ -18,16 +18,10 @@ spec fn State.is_invited_only_at(
   guest: Token,
   left_out: Set<Token>,
 ) -> Bool {
-  is_in_order(times) and every sent: Invitation {
+  is_in_order(times, at => at) and every sent: Invitation {
     if @has_invitation(sent) and sent.guest == guest and not left_out.has(sent.inviter) {
       times.has(sent.at)
     }
-  }
-}
-
-spec fn is_in_order(times: [Moment]) -> Bool {
-  every j in 0..times.size {
-    every i in 0..j { times[i] <= times[j] }
   }
 }
 
@@ -171,7 +165,7 @@ pub fn FilteredState.invitations_to(self, guest: Token, period: Period) -> List<
   if not @keeps(guest) { return [] }
   var found = match @flooded.get(guest) {
     none => @saved.invitations_to(guest, period)
-    some(times) => @saved.invitations_at(guest, times_in(period, times))
+    some(times) => @saved.invitations_at(guest, period.cut_from(times, at => at))
   }
 
   found.retain(sent => @keeps(sent.inviter))
@@ -189,16 +183,6 @@ fn State.invitations_at(self, guest: Token, times: [Moment]) -> List<Invitation>
   }
 
   found
-}
-
-fn times_in(period: Period, times: [Moment]) -> [Moment] {
-  proved require is_in_order(times)
-  claim every at: Moment {
-    result.has(at) == (times.has(at) and period.first <= at <= period.last)
-  }
-
-  later = times[times.partition_point(at => at < period.first)..]
-  later[..later.partition_point(at => at <= period.last)]
 }
 
 // When a contact, or someone else's invitation, first reached this person.

@@ -4,7 +4,9 @@ part filtered, proofs/key_order
 
 import server/saved_state
 import server/store
-import ./events { Campaign, Contact, ContactKind, Entry, EntryId, Event, Invitation, Period, Token }
+import ./events {
+  Campaign, Contact, ContactKind, Entry, EntryId, Event, Invitation, is_in_order, Period, Token,
+}
 import ./rejection { Rejection }
 
 // The key of a contact or an invitation is the whole event, so a repeat lands on the same row. It

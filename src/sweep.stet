@@ -3,7 +3,7 @@
 // invitation once.
 part proofs/sweep
 
-import ./events { Contact, Entry, EntryId, Invitation, Token }
+import ./events { Contact, Entry, EntryId, Invitation, is_in_order, Period, Token }
 import ./lookback { Lookback }
 import ./reach
 import ./state { FilteredState }
@@ -81,7 +81,7 @@ fn by_inviter(state: FilteredState) -> Sent {
   var sent = Sent()
   for done, invitation in invitations {
     invariant every inviter, theirs in sent {
-      is_in_order(theirs)
+      is_in_order(theirs, one => one.at)
         and every one in theirs { one.inviter == inviter and invitations[..done].has(one) }
     }
 
@@ -119,26 +119,16 @@ fn spread(edit reached: Reached, state: FilteredState, sent: Sent, ad: Contact) 
     // What they sent after they were reached before has been followed already.
     proof passes_on_to_guests(state, ad, token, at)
     if sent.get(token) is some(invitations) {
-      waiting.append(
-        between(invitations, at, reached.get(token)).map(next => (next.guest, next.at))
-      )
+      latest = invitations.last()?.at else panic("an inviter is only listed with an invitation")
+      last = if reached.get(token) is some(since) { since - 1us } else { latest }
+      unfollowed = Period { first: at, last }.cut_from(invitations, next => next.at)
+      prove every one in invitations {
+        if at <= one.at and not is_reached(reached, token, one.at) { unfollowed.has(one) }
+      }
+
+      waiting.append(unfollowed.map(next => (next.guest, next.at)))
     }
 
     reached[token] = at
   }
-}
-
-// Those that were sent at `first` or later, and before any `end`.
-fn between(invitations: [Invitation], first: Moment, end: Moment?) -> [Invitation] {
-  proved require is_in_order(invitations)
-  claim every sent: Invitation {
-    result.has(sent)
-      == (invitations.has(sent)
-        and first <= sent.at
-        and (if end is some(limit) { sent.at < limit }))
-  }
-
-  later = invitations[invitations.partition_point(sent => sent.at < first)..]
-  limit = end else return later
-  later[..later.partition_point(sent => sent.at < limit)]
 }

@@ -3,7 +3,7 @@ part of sweep
 
 spec fn files_each_invitation(sent: Sent, state: FilteredState) -> Bool {
   (every inviter, invitations in sent {
-    is_in_order(invitations)
+    is_in_order(invitations, one => one.at)
       and every one in invitations { one.inviter == inviter and state.has_invitation(one) }
   })
     and every one: Invitation {
@@ -11,12 +11,6 @@ spec fn files_each_invitation(sent: Sent, state: FilteredState) -> Bool {
         sent.get(one.inviter) is some(invitations) and invitations.has(one)
       }
     }
-}
-
-spec fn is_in_order(invitations: [Invitation]) -> Bool {
-  every j in 0..invitations.size {
-    every i in 0..j { invitations[i].at <= invitations[j].at }
-  }
 }
 
 // ## An entry that's reached is claimed
