@@ -81,14 +81,17 @@ pub spec fn can_claim(
   }
 }
 
-pub proof fn an_own_contact_is_enough(
-  state: FilteredState,
-  entry: Entry,
-  window: Window,
-  ad: Contact,
-) {
-  require state.has_contact(ad), ad.token == entry.token, entry.at - window <= ad.at <= entry.at
-  claim can_be_claimed(state, entry, Lookback { window })
+// An entrant who had a contact in the window has a claimed entry, unless views are discounted. This
+// guards the definitions above against a slip that lets nothing earn, which code that pays nobody
+// would satisfy.
+pub proof fn an_own_contact_is_enough(state: FilteredState, entry: Entry, window: Window) {
+  claim every ad: Contact {
+    if state.has_contact(ad)
+        and ad.token == entry.token
+        and entry.at - window <= ad.at <= entry.at {
+      can_be_claimed(state, entry, Lookback { window })
+    }
+  }
 }
 
 pub proof fn is_a_chain(

@@ -1,5 +1,5 @@
 // Finds the entries that no campaign can claim, and says why.
-import ./events { Entry, EntryId, Period, Token }
+import ./events { Entry, EntryId, Token }
 import ./judge { Judge }
 import ./lookback { Lookback, Window }
 import ./queries { is_in_period, Options }
@@ -139,16 +139,12 @@ fn reason_for(
   claim is_first_to_fit(result, state, entry, lookback.window)
 
   period = entry.period_before(lookback.window)
-  if was_reached(state, entry.token, period) { return :word_of_mouth }
-  first = first_reached else return :no_contact
-  if first < period.first { :too_old } else { :too_late }
-}
-
-fn was_reached(state: FilteredState, token: Token, period: Period) -> Bool {
-  claim result == any at: Moment {
-    state.reached_at(token, at) and period.first <= at <= period.last
+  if state.invitations_to(entry.token, period).any(sent => sent.inviter != entry.token) {
+    return :word_of_mouth
   }
 
-  not state.contacts_of(token, period).is_empty()
-    or state.invitations_to(token, period).any(invitation => invitation.inviter != token)
+  // The entrant has no contact in the period either, or the entry would be claimed.
+  proof reach.an_own_contact_is_enough(state, entry, lookback.window)
+  first = first_reached else return :no_contact
+  if first < period.first { :too_old } else { :too_late }
 }
