@@ -80,7 +80,7 @@ pub spec fn is_claimed_by(
 }
 
 // Each entry of the period is counted once. Unless its token is left out, it's unclaimed if no
-// contact is behind it, and otherwise it's claimed by just those contacts' campaigns.
+// contact may earn from it, and otherwise it's claimed by just those contacts' campaigns.
 spec fn Totals.counts(
   self,
   rows: [(EntryId, Entry)],

@@ -57,9 +57,8 @@ pub fn find(state: FilteredState, options: Options, page_size: Int) -> Page {
   }
 
   var entries = List<Unclaimed>()
-  var first_reached = Map<Token, Moment?>()  // so that a bot's history is read only once
   var judge = Judge(state, options.lookback)
-  var plain_judge = Judge(state, options.lookback.plain())
+  var reasons = ReasonFinder(state, options.lookback)
   all = state.saved.entries.all()
   for row in if options.after is some(id) { all.after(id) } else { all } {
     invariant every found in entries {
@@ -79,8 +78,6 @@ pub fn find(state: FilteredState, options: Options, page_size: Int) -> Page {
       }
     }
 
-    invariant every token, first in first_reached { state.is_first_reached(token, first) }
-
     entry = row.value()
     if not options.covers(entry) or not state.keeps(entry.token) { continue }
     if judge.is_claimed(entry) { continue }
@@ -89,15 +86,7 @@ pub fn find(state: FilteredState, options: Options, page_size: Int) -> Page {
       return Page { next_after: entries[page_size - 1].id, entries }
     }
 
-    first = first_reached.get_or_insert_by(entry.token, () => state.first_reached(entry.token))
-    is_old_view = options.lookback.view_window is not none and plain_judge.is_claimed(entry)
-    reason: Reason = if is_old_view {
-      :old_view
-    } else {
-      reason_for(state, entry, options.lookback, first)
-    }
-
-    entries.push(Unclaimed { id: row.key(), entry, reason })
+    entries.push(Unclaimed { id: row.key(), entry, reason: reasons.reason_for(entry) })
   }
 
   Page { entries, next_after: none }
@@ -128,23 +117,38 @@ spec fn is_first_to_fit(
   }
 }
 
-fn reason_for(
-  state: FilteredState,
-  entry: Entry,
+// Says why entries are unclaimed, and remembers what would be slow to work out for each one.
+type ReasonFinder {
+  state: read FilteredState,
   lookback: Lookback,
-  first_reached: Moment?,
-) -> Reason {
-  proved require state.is_first_reached(entry.token, first_reached)
-  proved require not reach.can_be_claimed(state, entry, lookback.plain())
-  claim is_first_to_fit(result, state, entry, lookback.window)
+  plain_judge: Judge,                          // with no discount on views
+  first_reached: Map<Token, Moment?> = Map(),  // so that a bot's history is read only once
+}
+  claim identical(@plain_judge.state, @state)
+  claim @plain_judge.lookback == Lookback { window: @lookback.window }
+  claim every token, first in @first_reached { @state.is_first_reached(token, first) }
 
-  period = entry.period_before(lookback.window)
-  if state.invitations_to(entry.token, period).any(sent => sent.inviter != entry.token) {
+fn ReasonFinder.new(state: FilteredState, lookback: Lookback) -> ReasonFinder {
+  ReasonFinder { state, lookback, plain_judge: Judge(state, lookback.plain()) }
+}
+
+fn ReasonFinder.reason_for(edit self, entry: Entry) -> Reason {
+  proved require any id: EntryId { @state.saved.entries.row(id) == entry }
+  proved require not reach.can_be_claimed(@state, entry, @lookback)
+  claim is_first_to_fit(result, @state, entry, @lookback.window)
+
+  if @lookback.view_window is not none and @plain_judge.is_claimed(entry) { return :old_view }
+
+  // The entrant has no contact in the period, or the entry would be claimed.
+  proof reach.an_own_contact_is_enough(@state, entry, @lookback.window)
+  period = entry.period_before(@lookback.window)
+  if @state.invitations_to(entry.token, period).any(sent => sent.inviter != entry.token) {
     return :word_of_mouth
   }
 
-  // The entrant has no contact in the period either, or the entry would be claimed.
-  proof reach.an_own_contact_is_enough(state, entry, lookback.window)
-  first = first_reached else return :no_contact
-  if first < period.first { :too_old } else { :too_late }
+  match @first_reached.get_or_insert_by(entry.token, () => @state.first_reached(entry.token)) {
+    some(first) if first < period.first => :too_old
+    some(_) => :too_late
+    none => :no_contact
+  }
 }
