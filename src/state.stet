@@ -96,8 +96,8 @@ pub fn State.add(edit self, event: Event) {
 
 // ## Lookups
 
-fn contact_from(key: ContactKey) -> Contact {
-  (token, at, campaign, kind) = key
+fn contact_from(take key: ContactKey) -> Contact {
+  (token, at, campaign, kind) = take key
   Contact { token, kind: kind_named(kind), campaign, at }
 }
 
@@ -107,8 +107,8 @@ fn kind_named(name: Str) -> ContactKind {
   ContactKind.from_name(name) else panic("a contact's key ends with its kind")
 }
 
-fn invitation_from(key: InvitationKey) -> Invitation {
-  (guest, at, inviter) = key
+fn invitation_from(take key: InvitationKey) -> Invitation {
+  (guest, at, inviter) = take key
   Invitation { inviter, guest, at }
 }
 
@@ -147,7 +147,10 @@ fn State.contacts_of(self, token: Token, period: Period) -> List<Contact> {
   proof contacts_go_by_time(token, period.last)
   keys = @contacts.all().from((token, period.first)).through((token, period.last)).keys()
   if keys.any(key => key.0 != token) { panic("a walk left its range") }
-  keys.map(contact_from)
+  var found = List<Contact>()
+  found.reserve(keys.size)
+  for key in take keys { found.push(contact_from(key)) }
+  found
 }
 
 // One of that person's contacts in the period. It reads no others.
@@ -178,7 +181,10 @@ fn State.invitations_to(self, guest: Token, period: Period) -> List<Invitation> 
   proof invitations_go_by_time(guest, period.last)
   keys = @invitations.all().from((guest, period.first)).through((guest, period.last)).keys()
   if keys.any(key => key.0 != guest) { panic("a walk left its range") }
-  keys.map(invitation_from)
+  var found = List<Invitation>()
+  found.reserve(keys.size)
+  for key in take keys { found.push(invitation_from(key)) }
+  found
 }
 
 fn State.first_contact_of(self, token: Token) -> Contact? {
