@@ -120,6 +120,7 @@ fn round_to_parts(take groups: List<Group>, parts: [Int], decimals: Decimals) ->
 
   var rounded = List<Share>()
   for i, (_, own) in take groups {
+    // The groups before this one are done.
     invariant are_fitted(rounded, (old groups)[..i], parts[..i], unit_for(decimals))
 
     fitted = round_to_part(own, parts[i], decimals)

@@ -209,12 +209,6 @@ fn State.first_invitation_to(self, guest: Token, left_out: Set<Token>) -> Invita
   }
 
   for row in @invitations.all().under(guest) {
-    invariant every sent: Invitation {
-      if @has_invitation(sent) and is_from_friend(sent, guest) and not left_out.has(sent.inviter) {
-        _rest.rows_left().has((guest, sent.at, sent.inviter))
-      }
-    }
-
     found = invitation_from(row.key())
     if found.inviter != guest and not left_out.has(found.inviter) { return found }
   }

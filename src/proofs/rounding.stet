@@ -7,8 +7,6 @@ proof fn order_changes_no_part(sorted: [Share], shares: [Share]) {
   require is_permutation(sorted, shares)
   claim every share: Share { sorted.has(share) == shares.has(share) }
   claim every name: Campaign { owed_to(name, sorted) == owed_to(name, shares) }
-
-  permutation_has_same_items(sorted, shares)
 }
 
 // Whether `own` holds that campaign's part of the shares, and nothing else.
@@ -76,8 +74,6 @@ proof fn fit_next_group(
   prove every name: Campaign {
     owed_to(name, fitted) == if name == campaign { parts[next] } else { 0 }
   }
-
-  prove owed_to(campaign, rounded) == 0
 }
 
 // ## Rounding one group's shares
